@@ -1,0 +1,14 @@
+# Notes
+
+## Open questions
+- **Do hints close again for a second attempt?** The spec withholds them "until the player has finished an attempt or asked to give up". For now they open for that player on that deal, and stay open.
+- **When is an attempt finished?** For now, when it reaches a win or a position with no legal moves. Reaching a lost position that still has moves doesn't finish it, since saying so would be a hint.
+- **What if a trusted client uploads a wrong list of moves?** For now the first upload of a position stands, and one that disagrees is refused. Nothing takes a position back, so the only cure is a new deal under another name.
+
+## Rules that must always hold
+1. I'm never told that a position is lost unless everything that I could reach from it has been fully explored, and none of it is a win.
+2. If I'm told that a position is winnable, there's a recorded list of legal moves that takes me from it to a win.
+3. What anyone has explored counts for me. A win or a dead end is carried all the way back, through loops too, whatever order the uploads came in.
+4. I'm told nothing about a deal's outcome until I've finished an attempt at it or given up.
+5. Only a trusted game client can add to what's known, and nothing that's been uploaded is changed or lost.
+6. Nobody else sees or changes my attempts.
