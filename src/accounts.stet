@@ -1,0 +1,21 @@
+// The operator hands out game clients' tokens.
+import server/auth
+import server/db { Tx }
+import server/http
+import server/verbs { Verbs }
+import ./access { Operator }
+import ./names { Name }
+
+// Asking for a token adds the account if it's new, and otherwise ends its last token.
+pub fn add_routes(edit router: http.Router<Text>) {
+  router.change("POST /clients/:name/token", issue_client_token)
+}
+
+fn issue_client_token(operator: Operator, edit tx: Tx, name: Name) -> http.Response {
+  token = auth.new_token()
+  tx.execute("""
+    insert into {access.clients(operator)} (name, token_hash) values ({name}, {token.hash})
+    on conflict (name) do update set token_hash = excluded.token_hash
+    """)
+  http.json_with_token(201, "token", token)
+}
