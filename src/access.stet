@@ -1,11 +1,14 @@
 // Who is calling, and which rows they may reach. A statement takes each table from one of these
 // functions, so a handler can't forget the rule.
 
+import error
 import keys
 import sql { Row }
 import server/auth
-import server/http { Staff }
+import server/db { Tx }
+import server/http { SignedIn, Staff }
 import server/tables
+import server/verbs { NoDatabase }
 
 // ## Callers
 
@@ -13,6 +16,17 @@ import server/tables
 pub type Role = client | operator
 
 pub type Operator = Staff<Text>
+
+// A game that's trusted to tell the truth about the rules.
+pub check GameClient {}
+
+pub GameClient is verbs.Caller<Text> {
+  checks = ["client"]
+  fn admit(take by: SignedIn<Text>, _given: (), edit _tx: NoDatabase) -> GameClient {
+    if by.role != Int(Role.client) { fail error.forbidden() }
+    GameClient {}
+  }
+}
 
 data TokenOwner is Row { id: Int }
 
@@ -36,3 +50,21 @@ pub type Clients {}
 Clients is tables.Shared { name = "client" }
 
 pub fn clients(_: Operator) -> sql.Writable<Clients, sql.Everyone> { Clients.rows() }
+
+// ## Deals
+
+pub data Deal is Row { id: Int, name: Text, start: Text }
+
+pub type Deals {}
+
+Deals is tables.Shared {
+  name = "deal"
+  fixed = ["name", "start"]
+}
+
+pub fn deals(_: GameClient) -> sql.Writable<Deals, sql.Everyone> { Deals.rows() }
+
+pub fn find_deal(edit tx: Tx, name: Str) -> Deal {
+  tx.one<Deal>("select id, name, start from {Deals.rows()} where name = {name}")
+    else fail error.new(404, "There's no such deal.", code: "no_such_deal")
+}

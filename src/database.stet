@@ -18,5 +18,14 @@ pub Migrations is db.Schema {
           token_hash bytea not null unique)
         """,
     ),
+    db.step(
+      "create_deal",
+      """
+        create table deal (
+          id bigserial primary key,
+          name text not null unique,
+          start text not null)
+        """,
+    ),
   ]
 }

@@ -12,11 +12,13 @@ import server/http
 import ./access { Role }
 import ./accounts
 import ./database
+import ./deals
 
 fn add_routes(edit router: http.Router<Text>) {
   // Every write is safe to send again as it is, so none needs a key.
   router.ignore_idempotency_keys()
   accounts.add_routes(edit router)
+  deals.add_routes(edit router)
   router.health("/healthz", () => true)
 }
 

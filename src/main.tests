@@ -35,3 +35,17 @@ test "only the operator hands out clients' tokens, and a new one ends the last" 
     expect app.post("/clients/app/token", "").status() == 401
   })
 }
+
+// ## Deals
+
+test "clients share a deal, unless they disagree about where it starts" {
+  with_server(() => {
+    (app, rival) = (add_client("app"), add_client("rival"))
+    expect app.get("/deals/daily").text_at("code") == "no_such_deal"
+    expect operator().put("/deals/daily", `{"start":"a"}`).status() == 403
+    expect app.put("/deals/daily", `{"start":"a"}`).status() == 200
+    expect rival.put("/deals/daily", `{"start":"a"}`).status() == 200
+    expect rival.put("/deals/daily", `{"start":"b"}`).text_at("code") == "start_differs"
+    expect rival.get("/deals/daily").body == `{"name":"daily","start":"a"}`
+  })
+}

@@ -2,3 +2,6 @@
 
 // A game client's, a player's or a deal's.
 pub type Name = Text where 1 <= it.size <= 100
+
+// A position's. Clients have to agree on these, since two uploads are joined where labels match.
+pub type Label = Text where 1 <= it.size <= 512
