@@ -68,3 +68,33 @@ pub fn find_deal(edit tx: Tx, name: Str) -> Deal {
   tx.one<Deal>("select id, name, start from {Deals.rows()} where name = {name}")
     else fail error.new(404, "There's no such deal.", code: "no_such_deal")
 }
+
+// A deal that no other transaction can add to until this one ends.
+pub check LockedDeal { pub id: Int }
+
+pub fn lock_deal(edit tx: Tx, client: GameClient, name: Str) -> LockedDeal {
+  deal = find_deal(edit tx, name)
+  LockedDeal { id: error.found(tx.find_for_update<Deal>(deals(client), deal.id)).id }
+}
+
+// ## Positions and moves
+// These are the rules of the game, and give away no outcome. Only a client can add to them.
+
+pub type Positions {}
+
+Positions is tables.Shared {
+  name = "position"
+  fixed = ["deal_id", "label"]
+}
+
+pub type Moves {}
+Moves is tables.Shared { name = "move" }
+
+pub fn positions() -> sql.Rows<Positions> { Positions.rows().read_only() }
+pub fn moves() -> sql.Rows<Moves> { Moves.rows().read_only() }
+
+pub fn writable_positions(_: LockedDeal) -> sql.Writable<Positions, sql.Everyone> {
+  Positions.rows()
+}
+
+pub fn writable_moves(_: LockedDeal) -> sql.Writable<Moves, sql.Everyone> { Moves.rows() }

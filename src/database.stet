@@ -1,5 +1,11 @@
 // The tables, and the rules that the database itself keeps.
+import sql { Row }
 import server/db
+import server/db_rules
+
+// A position is unexplored while it's only known as where a move leads.
+pub type Kind = unexplored | explored | win
+pub Kind is Row
 
 pub type Migrations {}
 
@@ -27,5 +33,26 @@ pub Migrations is db.Schema {
           start text not null)
         """,
     ),
+    db.step(
+      "create_position_and_move",
+      """
+        create table position (
+          id bigserial primary key,
+          deal_id bigint not null references deal,
+          label text collate "C" not null,
+          kind text not null check (kind in ('unexplored', 'explored', 'win')),
+          unique (deal_id, label));
+        create table move (
+          from_id bigint not null references position,
+          number integer not null,
+          name text not null,
+          to_id bigint not null references position,
+          primary key (from_id, number));
+        create index move_by_target on move (to_id)
+        """,
+    ),
+    db_rules.on_update("position_is_explored_once", "position", "old.kind = 'unexplored'"),
+    db_rules.on_update("move_is_never_changed", "move", "false"),
+    db_rules.on_delete("move_is_never_removed", "move", "false"),
   ]
 }

@@ -5,3 +5,6 @@ pub type Name = Text where 1 <= it.size <= 100
 
 // A position's. Clients have to agree on these, since two uploads are joined where labels match.
 pub type Label = Text where 1 <= it.size <= 512
+
+// A move's. It only has to differ from the other moves of the same position.
+pub type MoveName = Text where 1 <= it.size <= 100

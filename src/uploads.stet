@@ -1,0 +1,126 @@
+// Game clients add the positions that their players have explored.
+import error
+import json { Json }
+import sql { Row }
+import server/db { Tx }
+import server/http
+import server/verbs { Verbs }
+import ./access { GameClient, LockedDeal }
+import ./database { Kind }
+import ./names { Label, MoveName, Name }
+import ./solver { PositionId }
+
+pub fn add_routes(edit router: http.Router<Text>) {
+  router.with(http.Options { max_body: 4 << 20, cpu: 10s }, group => {
+    group.change("POST /deals/:deal/positions", upload)
+  })
+}
+
+// No field has a default. A position whose `moves` or `is_win` was left out by mistake would pass
+// for a dead end.
+data LegalMove is Json { name: MoveName, to: Label }
+data Position is Json { label: Label, is_win: Bool, moves: List<LegalMove> }
+data Upload is Json { positions: List<Position> }
+
+data Receipt is Json { added: Int }
+
+fn upload(client: GameClient, edit tx: Tx, deal: Name, body: Upload) -> Receipt {
+  locked = access.lock_deal(edit tx, client, deal)
+  stored = load_explored(edit tx, locked, body.positions.map(position => position.label))
+  added = new_positions(body.positions, stored)
+  if not added.is_empty() { _ = save(edit tx, locked, added) }
+  Receipt { added: added.size }
+}
+
+// Returns the uploaded positions that aren't `known` yet, once each and with their moves in order
+// of name. Fails if one contradicts what's known, or an earlier one in the same upload.
+fn new_positions(uploaded: [Position], take known: Map<Text, Position>) -> List<Position> {
+  var added = List<Position>()
+  for index, sent in uploaded {
+    position = Position { ..sent, moves: sent.moves.sorted_by(move => move.name[..]) }
+    if Set.of(position.moves.map(move => move.name)).size < position.moves.size {
+      refusal = error.bad_request("has two moves of the same name", code: "repeated_move")
+      fail error.with_field(refusal, "positions[{index}]")
+    }
+
+    if known.get(position.label) is some(earlier) {
+      if earlier == position { continue }
+      refusal = error.conflict("differs from what was first uploaded", code: "position_differs")
+      fail error.with_field(refusal, "positions[{index}]")
+    }
+
+    known[position.label] = position
+    added.push(position)
+  }
+
+  added
+}
+
+data ExploredRow is Row { label: Label, kind: Kind, names: List<MoveName>, targets: List<Label> }
+
+fn load_explored(edit tx: Tx, deal: LockedDeal, labels: [Label]) -> Map<Text, Position> {
+  (positions, moves) = (access.positions(), access.moves())
+  rows = tx.all<ExploredRow>("""
+    select p.label, p.kind,
+      array(select m.name from {moves} m where m.from_id = p.id order by m.number) as names,
+      array(
+        select (select t.label from {positions} t where t.id = m.to_id)
+        from {moves} m where m.from_id = p.id order by m.number) as targets
+    from {positions} p
+    where p.deal_id = {deal.id} and p.label = any({labels}) and p.kind <> 'unexplored'
+    """)
+  Map.of(
+    rows,
+    row => (
+      row.label,
+      Position {
+        label: row.label,
+        is_win: row.kind is :win,
+        moves: List.filled_by(row.names.size, i => LegalMove {
+          name: row.names[i],
+          to: row.targets[i],
+        }),
+      },
+    ),
+  )
+}
+
+data PositionRow is Row { deal_id: Int, label: Text, kind: Kind }
+data MoveRow is Row { from_id: PositionId, number: Int, name: Text, to_id: PositionId }
+data LabelRow is Row { label: Text, id: PositionId }
+
+// Saves positions that weren't explored until now, and returns their ids. Each label that their
+// moves lead to gets a row too, which is unexplored until somebody uploads it.
+fn save(edit tx: Tx, deal: LockedDeal, added: [Position]) -> List<PositionId> {
+  var kinds = Map<Text, Kind>()
+  for position in added {
+    kinds[position.label] = if position.is_win { :win } else { :explored }
+    for move in position.moves { _ = kinds.get_or_insert(move.to, :unexplored) }
+  }
+
+  positions = access.writable_positions(deal)
+  _ = tx.insert_all(
+    positions,
+    kinds.map((label, kind) => PositionRow { deal_id: deal.id, label, kind }),
+    "(deal_id, label) do update set kind = excluded.kind where excluded.kind <> 'unexplored'",
+  )
+  rows = tx.all<LabelRow>(
+    "select label, id from {positions} where deal_id = {deal.id} and label = any({kinds.keys()})"
+  )
+  ids = Map.of(rows, row => (row.label, row.id))
+
+  var moves = List<MoveRow>()
+  for position in added {
+    for number, move in position.moves {
+      moves.push(MoveRow {
+        from_id: ids[position.label],
+        number,
+        name: move.name,
+        to_id: ids[move.to],
+      })
+    }
+  }
+
+  _ = tx.insert_all(access.writable_moves(deal), moves)
+  added.map(position => ids[position.label])
+}
