@@ -98,3 +98,11 @@ pub fn writable_positions(_: LockedDeal) -> sql.Writable<Positions, sql.Everyone
 }
 
 pub fn writable_moves(_: LockedDeal) -> sql.Writable<Moves, sql.Everyone> { Moves.rows() }
+
+// ## Outlooks
+// These say which positions can be won, and how.
+
+pub type Outlooks {}
+Outlooks is tables.Shared { name = "outlook" }
+
+pub fn writable_outlooks(_: LockedDeal) -> sql.Writable<Outlooks, sql.Everyone> { Outlooks.rows() }

@@ -7,6 +7,9 @@ import server/db_rules
 pub type Kind = unexplored | explored | win
 pub Kind is Row
 
+pub type Verdict = winnable | unknown | lost
+pub Verdict is Row
+
 pub type Migrations {}
 
 // At startup the server runs any of these that it hasn't run before. To change a table, add a step
@@ -54,5 +57,18 @@ pub Migrations is db.Schema {
     db_rules.on_update("position_is_explored_once", "position", "old.kind = 'unexplored'"),
     db_rules.on_update("move_is_never_changed", "move", "false"),
     db_rules.on_delete("move_is_never_removed", "move", "false"),
+    // A position has a row here once it's explored.
+    db.step(
+      "create_outlook",
+      """
+        create table outlook (
+          position_id bigint primary key references position,
+          verdict text not null check (verdict in ('winnable', 'unknown', 'lost')),
+          steps integer check (steps >= 0),
+          best_move integer,
+          check ((steps is null) = (verdict = 'lost')),
+          check ((best_move is not null) = (coalesce(steps, 0) > 0)))
+        """,
+    ),
   ]
 }

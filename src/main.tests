@@ -1,7 +1,9 @@
 // These tests run the real server beside an empty database, on a simulated network and clock.
 import json { Json }
 import keys { FakeKeys }
+import random
 import sql
+import tasks
 import server/db { Schema }
 import server/scenarios { Reply, TestClient, anonymous, as_user }
 import server/test_db
@@ -126,5 +128,127 @@ test "a position that's incomplete or malformed is refused" {
     expect upload(operator(), "a").status() == 403
     expect upload(app, "a", deal: "other").status() == 404
     expect stored_positions() == ""
+  })
+}
+
+// ## Outlooks
+
+fn stored_outlooks() -> Text {
+  column("""
+    select concat_ws(' ', label, verdict, steps)
+    from position join outlook on position_id = id order by deal_id, label
+    """)
+}
+
+test "a loop is lost only once its last way out has been explored" {
+  with_server(() => {
+    app = client_with_deal()
+    _ = upload(app, "a b, b c, c a d")
+    expect stored_outlooks() == "a unknown 3, b unknown 2, c unknown 1"
+    _ = upload(app, "d b e")
+    expect stored_outlooks() == "a unknown 4, b unknown 3, c unknown 2, d unknown 1"
+    _ = upload(app, "e")
+    expect stored_outlooks() == "a lost, b lost, c lost, d lost, e lost"
+  })
+}
+
+test "a win is carried back through a loop, and a shorter one replaces it" {
+  with_server(() => {
+    app = client_with_deal()
+    _ = upload(app, "a b x, b c, c a w z, z")
+    _ = upload(app, "w!")
+    expect stored_outlooks() == "a winnable 3, b winnable 2, c winnable 1, w winnable 0, z lost"
+    _ = upload(app, "x w")
+    expect stored_outlooks()
+      == "a winnable 2, b winnable 2, c winnable 1, w winnable 0, x winnable 1, z lost"
+  })
+}
+
+test "a label means nothing in another deal" {
+  with_server(() => {
+    app = client_with_deal()
+    _ = app.put("/deals/other", `{"start":"a"}`)
+    _ = upload(app, "a b")
+    _ = upload(app, "a b c, b!", deal: "other")
+    expect stored_outlooks() == "a unknown 1, a winnable 1, b winnable 0"
+  })
+}
+
+// A slow model of `stored_outlooks`, which looks forward from each of `upload`'s lines.
+fn outlooks_by_search(lines: [Text]) -> Text {
+  graph = Map.of(lines, line => (copy line[..1], line.words().map(word => copy word)))
+  graph.keys().sorted().map(start => "{start} {outlook_by_search(graph, start)}").join(", ")
+}
+
+fn outlook_by_search(graph: Map<Text, List<Text>>, start: Text) -> Text {
+  var reached = Set.of([start]), otherwise = "lost"
+  for steps in 0..=graph.size {
+    var next = Set<Text>()
+    for label in reached {
+      if graph.get(label) is some(words) {
+        if words[0].ends_with("!") { return "winnable {steps}" }
+        next.extend(words[1..])
+      } else if otherwise == "lost" {
+        otherwise = "unknown {steps}"
+      }
+    }
+
+    reached = next
+  }
+
+  otherwise
+}
+
+test "after each upload of a random graph, every outlook agrees with a forward search" {
+  set_time_limit(120s)
+  var rng = random.new(each(0..12))
+  labels = "abcdefghijklmnop".char_list()
+  var lines = List<Text>()
+  for label in labels {
+    var line = if rng.below(9) == 0 { "{label}!" } else { "{label}" }
+    for to in Set.of(List.filled_by(rng.below(4), _ => labels[rng.below(labels.size)])) {
+      line.add(" {to}")
+    }
+
+    lines.push(line)
+  }
+
+  rng.shuffle(edit lines)
+  with_server(() => {
+    app = client_with_deal()
+    var sent = List<Text>()
+    for batch in lines.chunks(1 + rng.below(3)) {
+      expect upload(app, batch.join(", ")).status() == 200
+      sent.extend(batch)
+      expect stored_outlooks() == outlooks_by_search(sent)
+    }
+  })
+}
+
+// Each upload settles nothing unless it sees the others.
+test "uploads that arrive together are all joined" {
+  set_time_limit(120s)
+  with_server(() => {
+    (app, parts) = (client_with_deal(), ["a b c, b a", "c d e, d d2", "d2 d, e!"])
+    simulate(only: [], () => {
+      expect tasks.map_index(3, i => upload(app, parts[i]).status()) == [200, 200, 200]
+    })
+
+    expect stored_outlooks()
+      == "a winnable 2, b winnable 3, c winnable 1, d lost, d2 lost, e winnable 0"
+  })
+}
+
+test "whatever fails, an upload is saved with its outlooks or not at all" {
+  set_time_limit(120s)
+  with_server(() => {
+    app = client_with_deal()
+    _ = upload(app, "a b")
+    reply = simulate(() => upload(app, "b a c, c!"))
+    is_saved = stored_positions() != "a explored, b unexplored"
+    won = "a winnable 2, b winnable 1, c winnable 0"
+    expect is_saved or reply.end is not :status(200)
+    expect stored_outlooks() == if is_saved { won } else { "a unknown 1" }
+    expect upload(app, "b a c, c!").status() == 200 and stored_outlooks() == won
   })
 }

@@ -8,6 +8,7 @@ import server/verbs { Verbs }
 import ./access { GameClient, LockedDeal }
 import ./database { Kind }
 import ./names { Label, MoveName, Name }
+import ./outlooks
 import ./solver { PositionId }
 
 pub fn add_routes(edit router: http.Router<Text>) {
@@ -28,7 +29,10 @@ fn upload(client: GameClient, edit tx: Tx, deal: Name, body: Upload) -> Receipt 
   locked = access.lock_deal(edit tx, client, deal)
   stored = load_explored(edit tx, locked, body.positions.map(position => position.label))
   added = new_positions(body.positions, stored)
-  if not added.is_empty() { _ = save(edit tx, locked, added) }
+  if not added.is_empty() {
+    outlooks.carry_back(edit tx, locked, save(edit tx, locked, added))
+  }
+
   Receipt { added: added.size }
 }
 
