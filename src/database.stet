@@ -10,6 +10,25 @@ pub Kind is Row
 pub type Verdict = winnable | unknown | lost
 pub Verdict is Row
 
+// What an outlook has to be backed by when it's written: a lost position by moves that all lead to
+// lost ones, and a winnable one by a move that leads nearer to a win. It stays backed, since moves
+// and settled verdicts never change. `db_rules.always` could say that in one step, but it would
+// check every position that leads to a changed one, which makes uploads several times slower.
+const is_backed: Literal = """
+  new.verdict = 'unknown'
+  or (new.verdict = 'lost'
+    and exists (select 1 from position p where p.id = new.position_id and p.kind = 'explored')
+    and not exists (
+      select 1 from move m where m.from_id = new.position_id and not exists (
+        select 1 from outlook later where later.position_id = m.to_id and later.verdict = 'lost')))
+  or (new.verdict = 'winnable' and new.steps = 0
+    and exists (select 1 from position p where p.id = new.position_id and p.kind = 'win'))
+  or (new.verdict = 'winnable' and exists (
+    select 1 from move m join outlook later on later.position_id = m.to_id
+    where m.from_id = new.position_id and m.number = new.best_move
+      and later.verdict = 'winnable' and later.steps < new.steps))
+  """
+
 pub type Migrations {}
 
 // At startup the server runs any of these that it hasn't run before. To change a table, add a step
@@ -70,5 +89,16 @@ pub Migrations is db.Schema {
           check ((best_move is not null) = (coalesce(steps, 0) > 0)))
         """,
     ),
+    db_rules.on_insert("new_outlook_is_backed", "outlook", is_backed),
+    db_rules.on_update("changed_outlook_is_backed", "outlook", is_backed),
+    db_rules.on_update(
+      "settled_verdict_is_final",
+      "outlook",
+      """
+        old.verdict = 'unknown'
+        or (old.verdict = 'winnable' and new.verdict = 'winnable' and new.steps <= old.steps)
+        """,
+    ),
+    db_rules.on_delete("outlook_is_never_removed", "outlook", "false"),
   ]
 }

@@ -252,3 +252,49 @@ test "whatever fails, an upload is saved with its outlooks or not at all" {
     expect upload(app, "b a c, c!").status() == 200 and stored_outlooks() == won
   })
 }
+
+// Each statement is one that a bug in the server might send.
+test "the database refuses a verdict that the moves don't back, and a change to what's settled" {
+  with_server(() => {
+    _ = upload(client_with_deal(), "a b, b c, c!, d e, e, f g, g f x")
+    before = stored_outlooks()
+    expect column("select label from position order by id") == "a, b, c, d, e, f, g, x"
+    with db.Pool = db.new_pool(), db.Db = test_db.of_scene() {
+      expect_refused(
+        "changed_outlook_is_backed",
+        """
+          update outlook set verdict = 'lost', steps = null, best_move = null where position_id >= 6
+          """,
+      )
+      expect_refused(
+        "changed_outlook_is_backed",
+        """
+          update outlook set verdict = 'winnable', steps = 1, best_move = 0 where position_id >= 6
+          """,
+      )
+      expect_refused(
+        "changed_outlook_is_backed",
+        """
+          update outlook set steps = 0, best_move = null where position_id = 2
+          """,
+      )
+      expect_refused("new_outlook_is_backed", "insert into outlook values (8, 'lost')")
+      expect_refused(
+        "settled_verdict_is_final",
+        """
+          update outlook set verdict = 'unknown' where position_id = 3
+          """,
+      )
+      expect_refused("outlook_is_never_removed", "delete from outlook where position_id = 5")
+      expect_refused("position_is_explored_once", "update position set kind = 'win' where id = 5")
+      expect_refused("move_is_never_changed", "update move set to_id = 8 where from_id = 4")
+      expect_refused("move_is_never_removed", "delete from move where from_id = 2")
+    }
+
+    expect stored_outlooks() == before
+  })
+}
+
+fn expect_refused(rule: Str, statement: sql.Statement) {
+  expect db.execute(statement) fails e and "{e.detail()}".contains(rule)
+}
