@@ -13,20 +13,24 @@ import server/verbs { NoDatabase }
 // ## Callers
 
 // The library knows a role by its number, and takes the highest for staff.
-pub type Role = client | operator
+pub type Role = player | client | operator
 
 pub type Operator = Staff<Text>
 
 // A game that's trusted to tell the truth about the rules.
-pub check GameClient {}
+pub check GameClient { pub id: Int }
 
 pub GameClient is verbs.Caller<Text> {
   checks = ["client"]
   fn admit(take by: SignedIn<Text>, _given: (), edit _tx: NoDatabase) -> GameClient {
     if by.role != Int(Role.client) { fail error.forbidden() }
-    GameClient {}
+    id = by.id.trim_prefix(client_prefix).to_int() else panic("sign_in gave this id")
+    GameClient { id }
   }
 }
+
+// Keeps a client's id apart from the player's that has the same number.
+const client_prefix: Str = "client:"
 
 data TokenOwner is Row { id: Int }
 
@@ -39,8 +43,12 @@ pub fn sign_in(request: http.SignInRequest, admin_token: keys.Key) -> auth.SignI
   if proof is not none { return auth.by_proof(proof, Int(Role.operator)) }
 
   auth.by_hash(request.bearer(), hash => {
+    if Players.whole().find_by_token<TokenOwner>("token_hash", hash) is some(player) {
+      return :found("{player.id}", Int(Role.player))
+    }
+
     client = Clients.whole().find_by_token<TokenOwner>("token_hash", hash) else return :unknown
-    :found("client:{client.id}", Int(Role.client))
+    :found("{client_prefix}{client.id}", Int(Role.client))
   })
 }
 
@@ -50,6 +58,17 @@ pub type Clients {}
 Clients is tables.Shared { name = "client" }
 
 pub fn clients(_: Operator) -> sql.Writable<Clients, sql.Everyone> { Clients.rows() }
+
+pub type Players {}
+
+Players is tables.Shared {
+  name = "player"
+  fixed = ["client_id", "name"]
+}
+
+pub fn own_players(client: GameClient) -> sql.Writable<Players, sql.Everyone> {
+  Players.rows().restrict_to("client_id = {client.id}")
+}
 
 // ## Deals
 

@@ -1,14 +1,15 @@
-// The operator hands out game clients' tokens.
+// The operator hands out game clients' tokens, and each client hands out its own players'.
 import server/auth
 import server/db { Tx }
 import server/http
 import server/verbs { Verbs }
-import ./access { Operator }
+import ./access { GameClient, Operator }
 import ./names { Name }
 
 // Asking for a token adds the account if it's new, and otherwise ends its last token.
 pub fn add_routes(edit router: http.Router<Text>) {
   router.change("POST /clients/:name/token", issue_client_token)
+  router.change("POST /players/:name/token", issue_player_token)
 }
 
 fn issue_client_token(operator: Operator, edit tx: Tx, name: Name) -> http.Response {
@@ -16,6 +17,16 @@ fn issue_client_token(operator: Operator, edit tx: Tx, name: Name) -> http.Respo
   tx.execute("""
     insert into {access.clients(operator)} (name, token_hash) values ({name}, {token.hash})
     on conflict (name) do update set token_hash = excluded.token_hash
+    """)
+  http.json_with_token(201, "token", token)
+}
+
+fn issue_player_token(client: GameClient, edit tx: Tx, name: Name) -> http.Response {
+  token = auth.new_token()
+  tx.execute("""
+    insert into {access.own_players(client)} (client_id, name, token_hash)
+    values ({client.id}, {name}, {token.hash})
+    on conflict (client_id, name) do update set token_hash = excluded.token_hash
     """)
   http.json_with_token(201, "token", token)
 }

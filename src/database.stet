@@ -100,5 +100,16 @@ pub Migrations is db.Schema {
         """,
     ),
     db_rules.on_delete("outlook_is_never_removed", "outlook", "false"),
+    db.step(
+      "create_player",
+      """
+        create table player (
+          id bigserial primary key,
+          client_id bigint not null references client,
+          name text not null,
+          token_hash bytea not null unique,
+          unique (client_id, name))
+        """,
+    ),
   ]
 }

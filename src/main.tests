@@ -28,6 +28,10 @@ fn add_client(name: Str) -> TestClient {
   with_token(name, operator().post("/clients/{name}/token", "").text_at("token"))
 }
 
+fn add_player(client: TestClient, name: Str) -> TestClient {
+  with_token(name, client.post("/players/{name}/token", "").text_at("token"))
+}
+
 // ## Accounts
 
 test "only the operator hands out clients' tokens, and a new one ends the last" {
@@ -37,6 +41,27 @@ test "only the operator hands out clients' tokens, and a new one ends the last" 
     expect app.post("/clients/app/token", "").status() == 403
     _ = add_client("app")
     expect app.post("/clients/app/token", "").status() == 401
+  })
+}
+
+test "a client replaces only its own player's token" {
+  with_server(() => {
+    app = client_with_deal()
+    ann = add_player(app, "ann")
+    _ = add_player(add_client("rival"), "ann")
+    expect ann.get("/deals/daily").status() == 200
+    _ = add_player(app, "ann")
+    expect ann.get("/deals/daily").status() == 401
+  })
+}
+
+test "a player isn't trusted as a client is" {
+  with_server(() => {
+    ann = add_player(client_with_deal(), "ann")
+    expect upload(ann, "a!").status() == 403
+    expect ann.put("/deals/mine", `{"start":"a"}`).status() == 403
+    expect ann.post("/players/bo/token", "").status() == 403
+    expect ann.post("/clients/mine/token", "").status() == 403
   })
 }
 
