@@ -32,6 +32,16 @@ pub GameClient is verbs.Caller<Text> {
 // Keeps a client's id apart from the player's that has the same number.
 const client_prefix: Str = "client:"
 
+pub check Player { owner: auth.Owner }
+
+pub Player is verbs.Caller<Text> {
+  checks = ["player"]
+  fn admit(take by: SignedIn<Text>, _given: (), edit _tx: NoDatabase) -> Player {
+    if by.role != Int(Role.player) { fail error.forbidden() }
+    Player { owner: by.owner() }
+  }
+}
+
 data TokenOwner is Row { id: Int }
 
 // The operator's token is a setting. Every other is stored, as its hash.
@@ -117,6 +127,17 @@ pub fn writable_positions(_: LockedDeal) -> sql.Writable<Positions, sql.Everyone
 }
 
 pub fn writable_moves(_: LockedDeal) -> sql.Writable<Moves, sql.Everyone> { Moves.rows() }
+
+// ## Attempts
+
+pub type Attempts {}
+
+Attempts is tables.OfMember {
+  name = "attempt"
+  member_column = "player_id"
+}
+
+pub fn own_attempts(player: Player) -> sql.Writable<Attempts> { Attempts.writable(player.owner) }
 
 // ## Outlooks
 // These say which positions can be won, and how.

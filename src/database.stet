@@ -1,4 +1,5 @@
 // The tables, and the rules that the database itself keeps.
+import json { Json }
 import sql { Row }
 import server/db
 import server/db_rules
@@ -9,6 +10,11 @@ pub Kind is Row
 
 pub type Verdict = winnable | unknown | lost
 pub Verdict is Row
+
+// An attempt's. It's stuck at a position that has no legal moves.
+pub type State = playing | won | stuck | gave_up
+pub State is Json
+pub State is Row
 
 // What an outlook has to be backed by when it's written: a lost position by moves that all lead to
 // lost ones, and a winnable one by a move that leads nearer to a win. It stays backed, since moves
@@ -109,6 +115,20 @@ pub Migrations is db.Schema {
           name text not null,
           token_hash bytea not null unique,
           unique (client_id, name))
+        """,
+    ),
+    db.step(
+      "create_attempt",
+      """
+        create table attempt (
+          player_id bigint not null references player,
+          deal_id bigint not null references deal,
+          number integer not null,
+          state text not null check (state in ('playing', 'won', 'stuck', 'gave_up')),
+          moves text[] not null,
+          position_ids bigint[] not null,
+          primary key (player_id, deal_id, number),
+          check (cardinality(position_ids) = cardinality(moves) + 1))
         """,
     ),
   ]

@@ -323,3 +323,81 @@ test "the database refuses a verdict that the moves don't back, and a change to 
 fn expect_refused(rule: Str, statement: sql.Statement) {
   expect db.execute(statement) fails e and "{e.detail()}".contains(rule)
 }
+
+// ## Attempts
+
+// `moves` is like "ab bc".
+fn play(player: TestClient, moves: Str, give_up: Bool = false, number: Int = 1) -> Reply {
+  body = json.object().put("moves", moves.words().map(move => copy move)).put("give_up", give_up)
+  player.put("/deals/daily/attempts/{number}", body.finish())
+}
+
+// Returns a player of the deal "daily", which has `graph` uploaded, and their client.
+fn player_of(graph: Str) -> (TestClient, TestClient) {
+  app = client_with_deal()
+  expect upload(app, graph).status() == 200
+  (add_player(app, "ann"), app)
+}
+
+test "an attempt ends at a win, with no moves left, or when the player gives up" {
+  with_server(() => {
+    (ann, _) = player_of("a b c d, b b, c! a, d")
+    expect play(ann, "").text_at("state") == "playing"
+    expect play(ann, "ab bb bb").text_at("state") == "playing"  // It's lost, but that's a hint.
+    expect play(ann, "ac").body == `{"state":"won","moves":["ac"]}`
+    expect ann.get("/deals/daily/attempts/1").body == `{"state":"won","moves":["ac"]}`
+    expect play(ann, "ad", number: 2).text_at("state") == "stuck"
+    expect play(ann, "ab", give_up: true, number: 3).text_at("state") == "gave_up"
+    expect play(ann, "ac", give_up: true, number: 4).text_at("state") == "won"
+  })
+}
+
+test "an attempt that has ended can be sent again, but not changed" {
+  with_server(() => {
+    (ann, _) = player_of("a b, b a")
+    for _ in 0..2 { expect play(ann, "ab", give_up: true).status() == 200 }
+    expect play(ann, "ab").text_at("code") == "attempt_ended"
+    expect play(ann, "ab ba", give_up: true).text_at("code") == "attempt_ended"
+    expect ann.get("/deals/daily/attempts/1").body == `{"state":"gave_up","moves":["ab"]}`
+  })
+}
+
+test "an attempt has to be legal, and pass only through uploaded positions" {
+  with_server(() => {
+    (ann, app) = player_of("b c d, c! b")
+    expect play(ann, "").text_at("code") == "not_uploaded"
+    _ = upload(app, "a b")
+    expect play(ann, "ab bd").text_at("code") == "not_uploaded"
+    expect play(ann, "ab bd da").text_at("code") == "not_uploaded"
+    expect play(ann, "ab ab bc").body
+      == `{"error":"Move 2 isn't legal there.","code":"illegal_move"}`
+    expect play(ann, "ab bc cb").text_at("code") == "already_won"
+    expect ann.get("/deals/daily/attempts/1").text_at("code") == "no_such_attempt"
+  })
+}
+
+test "an attempt is its player's alone" {
+  with_server(() => {
+    (ann, app) = player_of("a b, b a")
+    (bo, other_ann) = (add_player(app, "bo"), add_player(add_client("rival"), "ann"))
+    _ = play(ann, "ab")
+    for stranger in [bo, other_ann] {
+      expect stranger.get("/deals/daily/attempts/1").status() == 404
+      expect play(stranger, "", give_up: true).status() == 200
+    }
+
+    expect app.get("/deals/daily/attempts/1").status() == 403 and play(app, "").status() == 403
+    expect ann.get("/deals/daily/attempts/1").body == `{"state":"playing","moves":["ab"]}`
+  })
+}
+
+test "when two devices end an attempt at once, only one ending is kept" {
+  with_server(() => {
+    (ann, _) = player_of("a b c, b, c!")
+    _ = play(ann, "")
+    replies = simulate(only: [], () => tasks.map_index(2, i => play(ann, ["ab", "ac"][i])))
+    expect replies.map(reply => reply.status()).sorted() == [200, 409]
+    kept = ann.get("/deals/daily/attempts/1").body
+    expect replies.any(reply => reply.body == kept)
+  })
+}

@@ -1,0 +1,118 @@
+// A player's attempt is the list of moves that they've played from the start of a deal.
+import error
+import json { Json }
+import sql { Row }
+import server/db { Tx }
+import server/http
+import server/verbs { Verbs }
+import ./access { Deal, Player }
+import ./database { Kind, State }
+import ./names { MoveName, Name }
+import ./solver { PositionId }
+
+pub fn add_routes(edit router: http.Router<Text>) {
+  router.query("GET /deals/:deal/attempts/:number", show_attempt)
+  router.with(http.Options { max_body: 2 << 20 }, group => {
+    group.change("PUT /deals/:deal/attempts/:number", save_attempt)
+  })
+}
+
+// The player numbers their attempts at a deal, so a request that's sent twice makes only one.
+pub type AttemptNumber = Int where 1 <= it <= 1_000
+
+// `position_ids` has the start, and then the position after each move.
+pub data Attempt is Row { state: State, moves: List<Text>, position_ids: List<PositionId> }
+
+data AttemptView is Json { state: State, moves: List<Text> }
+
+fn view_of(attempt: Attempt) -> AttemptView {
+  AttemptView { state: attempt.state, moves: attempt.moves }
+}
+
+pub fn find(edit tx: Tx, player: Player, deal: Deal, number: AttemptNumber) -> Attempt {
+  tx.one<Attempt>("""
+    select state, moves, position_ids from {access.own_attempts(player)}
+    where deal_id = {deal.id} and number = {number}
+    """)
+    else fail error.new(404, "There's no such attempt.", code: "no_such_attempt")
+}
+
+fn show_attempt(player: Player, edit tx: Tx, deal: Name, number: AttemptNumber) -> AttemptView {
+  found = access.find_deal(edit tx, deal)
+  view_of(find(edit tx, player, found, number))
+}
+
+type PlayedMoves = List<MoveName> where it.size <= 10_000
+data Played is Json { moves: PlayedMoves, give_up: Bool = false }
+
+// The list replaces the last one, which also covers an undo. Once an attempt has ended, it's final.
+fn save_attempt(
+  player: Player,
+  edit tx: Tx,
+  deal: Name,
+  number: AttemptNumber,
+  played: Played,
+) -> AttemptView {
+  found = access.find_deal(edit tx, deal)
+  stops = follow(edit tx, found, played.moves)
+  state = state_after(stops, played.moves.size, played.give_up)
+  tx.execute("""
+    insert into {access.own_attempts(player)} (deal_id, number, state, moves, position_ids)
+    values ({found.id}, {number}, {state}, {played.moves}::text[], {stops.map(stop => stop.id)}::bigint[])
+    on conflict (player_id, deal_id, number) do update
+    set state = excluded.state, moves = excluded.moves, position_ids = excluded.position_ids
+    where attempt.state = 'playing'
+    """)
+
+  stored = find(edit tx, player, found, number)
+  if stored.state != state or stored.moves != played.moves {
+    fail error.conflict("That attempt has ended.", code: "attempt_ended")
+  }
+
+  view_of(stored)
+}
+
+// A position that an attempt passes through.
+data Stop is Row { id: PositionId, kind: Kind, has_moves: Bool }
+
+// Returns the start and the position after each move, for as long as those are known.
+fn follow(edit tx: Tx, deal: Deal, played: [MoveName]) -> List<Stop> {
+  (positions, moves) = (access.positions(), access.moves())
+  tx.all<Stop>("""
+    with recursive walk (played, id) as (
+      select 0, p.id from {positions} p where p.deal_id = {deal.id} and p.label = {deal.start}
+      union all
+      select w.played + 1, (
+        select m.to_id from {moves} m
+        where m.from_id = w.id and m.name = ({played}::text[])[w.played + 1])
+      from walk w where w.id is not null and w.played < {played.size})
+    select w.id,
+      (select p.kind from {positions} p where p.id = w.id) as kind,
+      (select m.number from {moves} m where m.from_id = w.id limit 1) is not null as has_moves
+    from walk w where w.id is not null order by w.played
+    """)
+}
+
+// Says how an attempt stands, or fails if it can't have been played. It's given no outlooks, so
+// neither its answer nor its refusal can serve as a hint.
+fn state_after(stops: [Stop], move_count: Size, gives_up: Bool) -> State {
+  for played, stop in stops {
+    if stop.kind is :unexplored { fail not_uploaded(played) }
+    if stop.kind is :win and played < move_count {
+      fail error.new(422, "Move {played + 1} comes after the win.", code: "already_won")
+    }
+  }
+
+  last = stops.last() else fail not_uploaded(0)
+  if stops.size <= move_count {
+    fail error.new(422, "Move {stops.size} isn't legal there.", code: "illegal_move")
+  }
+
+  if last.kind is :win { return :won }
+  if not last.has_moves { return :stuck }
+  if gives_up { :gave_up } else { :playing }
+}
+
+fn not_uploaded(played: Int) -> error.Error {
+  error.conflict("The position after {played} moves hasn't been uploaded.", code: "not_uploaded")
+}
