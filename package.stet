@@ -7,4 +7,7 @@ limits src/main.stet
 
   // One file says which rows a statement can reach.
   only src/access may use server/tables
+
+  // Only the upkeep of outlooks may see them without a player's having earned a hint.
+  only src/outlooks may use src/access.writable_outlooks
   nobody may use db.unchecked

@@ -140,9 +140,35 @@ Attempts is tables.OfMember {
 pub fn own_attempts(player: Player) -> sql.Writable<Attempts> { Attempts.writable(player.owner) }
 
 // ## Outlooks
-// These say which positions can be won, and how.
+// These say which positions can be won, and how. An upload keeps them up to date, and the only
+// other way to reach them is with a HintsOpen.
 
 pub type Outlooks {}
 Outlooks is tables.Shared { name = "outlook" }
 
 pub fn writable_outlooks(_: LockedDeal) -> sql.Writable<Outlooks, sql.Everyone> { Outlooks.rows() }
+
+// The caller has finished an attempt at this deal, or given one up.
+pub check HintsOpen { deal_id: Int }
+
+pub fn open_hints(edit tx: Tx, player: Player, deal: Deal) -> HintsOpen {
+  ended = tx.one<Int>("""
+    select number from {own_attempts(player)} where deal_id = {deal.id} and state <> 'playing' limit 1
+    """)
+  if ended is none {
+    fail error.forbidden(
+      "Finish an attempt at this deal first, or give up.",
+      code: "hints_withheld",
+    )
+  }
+
+  HintsOpen { deal_id: deal.id }
+}
+
+pub fn outlooks(open: HintsOpen) -> sql.Rows<Outlooks> {
+  Outlooks.rows()
+    .read_only()
+    .where(
+      "(select p.deal_id from {positions()} p where p.id = outlook.position_id) = {open.deal_id}"
+    )
+}

@@ -9,6 +9,7 @@ pub type Kind = unexplored | explored | win
 pub Kind is Row
 
 pub type Verdict = winnable | unknown | lost
+pub Verdict is Json
 pub Verdict is Row
 
 // An attempt's. It's stuck at a position that has no legal moves.

@@ -12,6 +12,7 @@ import server/http
 import ./access { Role }
 import ./accounts
 import ./database
+import ./hints
 import ./attempts
 import ./uploads
 import ./deals
@@ -23,6 +24,7 @@ fn add_routes(edit router: http.Router<Text>) {
   deals.add_routes(edit router)
   uploads.add_routes(edit router)
   attempts.add_routes(edit router)
+  hints.add_routes(edit router)
   router.health("/healthz", () => true)
 }
 

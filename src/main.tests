@@ -401,3 +401,79 @@ test "when two devices end an attempt at once, only one ending is kept" {
     expect replies.any(reply => reply.body == kept)
   })
 }
+
+// ## Hints
+
+fn hint(player: TestClient, position: Str) -> Reply {
+  player.get("/deals/daily/hint?position={position.percent_encode()}")
+}
+
+test "hints are withheld until that player has ended an attempt at that deal" {
+  with_server(() => {
+    (ann, app) = player_of("a b c d, b b, c!, d")
+    _ = app.put("/deals/other", `{"start":"a"}`)
+    _ = upload(app, "a!", deal: "other")
+    expect ann.put("/deals/other/attempts/1", `{"moves":[]}`).text_at("state") == "won"
+    expect play(add_player(app, "bo"), "ac").text_at("state") == "won"
+    expect hint(ann, "a").text_at("code") == "hints_withheld"
+
+    expect play(ann, "ab").status() == 200
+    for position in ["a", "b", "nowhere"] {
+      expect hint(ann, position).status() == 403
+      expect hint(ann, position).body == hint(ann, "a").body
+    }
+
+    (moves, give_up) = each(("ac", false), ("ad", false), ("", true))
+    _ = play(ann, moves, give_up)
+    expect hint(ann, "a").text_at("next_move") == "ac"
+    expect hint(app, "a").status() == 403 and hint(operator(), "a").status() == 403
+
+    _ = play(ann, "", number: 2)
+    expect hint(ann, "a").status() == 200
+  })
+}
+
+test "a hint has the moves to a win, or else to an unexplored position" {
+  with_server(() => {
+    (ann, _) = player_of("a b c d, b a w, w!, c c, d c e, e d x")
+    _ = play(ann, "", give_up: true)
+    expect ann.get("/deals/daily/hint").body
+      == `{"position":"a","verdict":"winnable","next_move":"ab","winning_moves":["ab","bw"]}`
+    expect hint(ann, "w").body == `{"position":"w","verdict":"winnable","winning_moves":[]}`
+    expect hint(ann, "c").body == `{"position":"c","verdict":"lost"}`
+    expect hint(ann, "d").body
+      == `{"position":"d","verdict":"unknown","next_move":"de","worth_trying":["de","ex"]}`
+    expect hint(ann, "x").body == `{"position":"x","verdict":"unknown","worth_trying":[]}`
+    expect hint(ann, "nowhere").text_at("code") == "no_such_position"
+  })
+}
+
+test "labels and moves are opaque, whatever they hold" {
+  with_server(() => {
+    app = client_with_deal()
+    odd: List<Text> = ["NULL", `"\{a,b}'`, " K♠ ", "k♠", "%_&+"]
+    var positions = List<SentPosition>(), label = "a"
+    for text in odd {
+      positions.push(SentPosition {
+        label,
+        is_win: false,
+        moves: [SentMove { name: text, to: text }],
+      })
+
+      label = text
+    }
+
+    positions.push(SentPosition { label, is_win: true, moves: [] })
+    for added in [6, 0] {
+      expect app.post("/deals/daily/positions", json.encode(Sent { positions })).int_at("added")
+        == added
+    }
+
+    ann = add_player(app, "ann")
+    played = json.object().put("moves", odd).finish()
+    expect ann.put("/deals/daily/attempts/1", played).text_at("state") == "won"
+    for i, position in odd {
+      expect hint(ann, position).json_at("winning_moves") == json.encode(copy odd[i + 1..])
+    }
+  })
+}

@@ -1,0 +1,79 @@
+// What the pool can tell a player, once they've finished an attempt at the deal or given up.
+import error
+import json { Json }
+import sql { Row }
+import server/db { Tx }
+import server/http
+import server/verbs { Verbs }
+import ./access { HintsOpen, Player }
+import ./database { Verdict }
+import ./names { Label, Name }
+import ./solver { PositionId }
+
+pub fn add_routes(edit router: http.Router<Text>) {
+  router.query("GET /deals/:deal/hint", show_hint)
+}
+
+data Hint is Json {
+  position: Text,
+  verdict: Verdict,
+  // The first move of whichever list follows.
+  next_move: Text?,
+  // If it's winnable, the shortest known way to win.
+  winning_moves: List<Text>?,
+  // If it's unknown, the shortest way to a position that nobody has explored.
+  worth_trying: List<Text>?,
+}
+
+data Asked is http.Query { position: Label? = none }
+
+fn show_hint(player: Player, edit tx: Tx, deal: Name, asked: Asked) -> Hint {
+  found = access.find_deal(edit tx, deal)
+  open = access.open_hints(edit tx, player, found)
+  label: Str = if asked.position is some(named) { named } else { found.start }
+  id = tx.one<PositionId>(
+    "select id from {access.positions()} where deal_id = {found.id} and label = {label}"
+  ) else fail error.new(404, "No upload mentions that position.", code: "no_such_position")
+  hint_at(edit tx, open, standings(edit tx, open, [id])[0])
+}
+
+data Standing is Row { id: PositionId, label: Text, verdict: Verdict }
+
+// Returns a row for each of `ids`, in the same order. A position with no outlook is unexplored.
+fn standings(edit tx: Tx, open: HintsOpen, ids: [PositionId]) -> List<Standing> {
+  tx.all<Standing>("""
+    select asked.id,
+      (select p.label from {access.positions()} p where p.id = asked.id) as label,
+      coalesce(
+        (select o.verdict from {access.outlooks(open)} o where o.position_id = asked.id),
+        'unknown') as verdict
+    from unnest({ids}::bigint[]) with ordinality as asked (id, place) order by asked.place
+    """)
+}
+
+fn hint_at(edit tx: Tx, open: HintsOpen, at: Standing) -> Hint {
+  line = best_line(edit tx, open, at.id)
+  Hint {
+    position: at.label,
+    verdict: at.verdict,
+    next_move: line.first(),
+    winning_moves: if at.verdict is :winnable { line } else { none },
+    worth_trying: if at.verdict is :unknown { line } else { none },
+  }
+}
+
+// Follows the recorded best moves from a position, until one has none. `offset 0` keeps each step a
+// lookup by key, where a join might scan a whole table at every level.
+fn best_line(edit tx: Tx, open: HintsOpen, start: PositionId) -> List<Text> {
+  tx.all<Text>("""
+    with recursive line (played, id, name) as (
+      select 0, {start}::bigint, ''
+      union all
+      select line.played + 1, best.to_id, best.name from line, lateral (
+        select m.to_id, m.name from {access.moves()} m
+        where m.from_id = line.id and m.number = (
+          select o.best_move from {access.outlooks(open)} o where o.position_id = line.id)
+        offset 0) best)
+    select name from line where played > 0 order by played
+    """)
+}
