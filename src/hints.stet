@@ -1,17 +1,21 @@
 // What the pool can tell a player, once they've finished an attempt at the deal or given up.
 import error
+import format
 import json { Json }
 import sql { Row }
 import server/db { Tx }
 import server/http
 import server/verbs { Verbs }
 import ./access { HintsOpen, Player }
+import ./attempts { AttemptNumber }
 import ./database { Verdict }
 import ./names { Label, Name }
 import ./solver { PositionId }
+import ./turning
 
 pub fn add_routes(edit router: http.Router<Text>) {
   router.query("GET /deals/:deal/hint", show_hint)
+  router.query("GET /deals/:deal/attempts/:number/review", show_review)
 }
 
 data Hint is Json {
@@ -35,6 +39,38 @@ fn show_hint(player: Player, edit tx: Tx, deal: Name, asked: Asked) -> Hint {
     "select id from {access.positions()} where deal_id = {found.id} and label = {label}"
   ) else fail error.new(404, "No upload mentions that position.", code: "no_such_position")
   hint_at(edit tx, open, standings(edit tx, open, [id])[0])
+}
+
+data Milestone is Json { after_moves: Int, hint: format.Flat<Hint> }
+data LosingMove is Json { number: Int, name: Text }
+
+data Review is Json {
+  losing_move: LosingMove?,
+  last_winnable: Milestone?,
+  first_unknown: Milestone?,
+  first_lost: Milestone?,
+}
+
+// A review is worked out afresh each time, so it sharpens as others explore.
+fn show_review(player: Player, edit tx: Tx, deal: Name, number: AttemptNumber) -> Review {
+  found = access.find_deal(edit tx, deal)
+  open = access.open_hints(edit tx, player, found)
+  attempt = attempts.find(edit tx, player, found, number)
+  passed = standings(edit tx, open, attempt.position_ids)
+  verdicts = passed.map(standing => standing.verdict)
+  points = turning.turning_points(verdicts)
+  Review {
+    losing_move: turning.losing_move(verdicts)
+      .map(n => LosingMove { number: n, name: attempt.moves[n - 1] }),
+    last_winnable: milestone(edit tx, open, passed, points.last_winnable),
+    first_unknown: milestone(edit tx, open, passed, points.first_unknown),
+    first_lost: milestone(edit tx, open, passed, points.first_lost),
+  }
+}
+
+fn milestone(edit tx: Tx, open: HintsOpen, passed: [Standing], at: Size?) -> Milestone? {
+  after_moves = try at
+  Milestone { after_moves, hint: format.Flat(hint_at(edit tx, open, passed[after_moves])) }
 }
 
 data Standing is Row { id: PositionId, label: Text, verdict: Verdict }

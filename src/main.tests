@@ -477,3 +477,67 @@ test "labels and moves are opaque, whatever they hold" {
     }
   })
 }
+
+// ## Reviews
+
+fn review(player: TestClient, number: Int = 1) -> Reply {
+  player.get("/deals/daily/attempts/{number}/review")
+}
+
+test "a review sharpens as others explore, until it names the move that lost" {
+  with_server(() => {
+    (ann, _) = player_of("a b x, b c y, c d z, d d")
+    rival = add_client("rival")
+    _ = play(ann, "ab bc cd dd")
+    expect review(ann).text_at("code") == "hints_withheld"
+
+    _ = play(ann, "ab bc cd dd", give_up: true)
+    expect review(ann).body
+      == `{"first_unknown":{"after_moves":0,"position":"a","verdict":"unknown",`
+        + `"next_move":"ax","worth_trying":["ax"]},`
+        + `"first_lost":{"after_moves":3,"position":"d","verdict":"lost"}}`
+
+    _ = upload(rival, "y w, w!")
+    expect review(ann).json_at("last_winnable")
+      == `{"after_moves":1,"position":"b","verdict":"winnable",`
+        + `"next_move":"by","winning_moves":["by","yw"]}`
+    expect review(ann).json_at("first_unknown.worth_trying") == `["cz"]`
+    expect not review(ann).contains("losing_move")
+
+    _ = upload(rival, "z c")
+    expect review(ann).json_at("losing_move") == `{"number":2,"name":"bc"}`
+    expect review(ann).int_at("first_lost.after_moves") == 2
+    expect not review(ann).contains("first_unknown")
+    expect play(ann, "ab by yw", number: 2).text_at("state") == "won"
+  })
+}
+
+test "no move is blamed in a deal that could never be won" {
+  with_server(() => {
+    (ann, _) = player_of("a b, b")
+    _ = play(ann, "ab")
+    expect review(ann).body == `{"first_lost":{"after_moves":0,"position":"a","verdict":"lost"}}`
+    expect review(ann, number: 2).text_at("code") == "no_such_attempt"
+  })
+}
+
+test "a game that was won, or given up too soon, is winnable to its end" {
+  with_server(() => {
+    (ann, _) = player_of("a b, b a c, c!")
+    _ = play(ann, "ab ba ab", give_up: true)
+    expect review(ann).int_at("last_winnable.after_moves") == 3
+    expect review(ann).json_at("last_winnable.winning_moves") == `["bc"]`
+    _ = play(ann, "ab bc", number: 2)
+    expect review(ann, number: 2).body
+      == `{"last_winnable":{"after_moves":2,"position":"c","verdict":"winnable","winning_moves":[]}}`
+  })
+}
+
+test "nobody else can review an attempt" {
+  with_server(() => {
+    (ann, app) = player_of("a b, b")
+    bo = add_player(app, "bo")
+    _ = (play(ann, "ab", number: 7), play(bo, "ab"))
+    expect review(bo, number: 7).status() == 404 and review(app, number: 7).status() == 403
+  })
+}

@@ -1,0 +1,34 @@
+// Finds where an attempt slipped away.
+import ./database { Verdict }
+
+// Each is a number of moves from the start, and stands for the position after that many.
+pub data TurningPoints {
+  last_winnable: Size?,
+  // Exploring from here settles whether the move that led to it lost the game.
+  first_unknown: Size?,
+  first_lost: Size?,
+}
+
+// `verdicts` has the start's, and then the one after each move.
+pub fn turning_points(verdicts: [Verdict]) -> TurningPoints {
+  TurningPoints {
+    last_winnable: verdicts.find_last_where(verdict => verdict is :winnable),
+    first_unknown: verdicts.find(:unknown),
+    first_lost: verdicts.find(:lost),
+  }
+}
+
+// Returns the number of the move that lost, counting from 1. No move is blamed while an unknown
+// position lies between the winnable ones and the lost.
+pub fn losing_move(verdicts: [Verdict]) -> Size? {
+  for number in 1..verdicts.size {
+    if verdicts[number - 1] is :winnable and verdicts[number] is :lost { return number }
+  }
+
+  none
+}
+
+expect losing_move([:winnable, :winnable, :lost, :lost]) == 2
+expect losing_move([:winnable, :unknown, :lost]) is none
+expect losing_move([:lost, :lost]) is none
+expect losing_move([]) is none
