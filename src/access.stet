@@ -106,6 +106,10 @@ pub fn lock_deal(edit tx: Tx, client: GameClient, name: Str) -> LockedDeal {
   LockedDeal { id: error.found(tx.find_for_update<Deal>(deals(client), deal.id)).id }
 }
 
+pub fn locked_row(deal: LockedDeal) -> sql.Writable<Deals, sql.Everyone> {
+  Deals.rows().where("id = {deal.id}")
+}
+
 // ## Positions and moves
 // These are the rules of the game, and give away no outcome. Only a client can add to them.
 

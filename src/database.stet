@@ -132,5 +132,13 @@ pub Migrations is db.Schema {
           check (cardinality(position_ids) = cardinality(moves) + 1))
         """,
     ),
+    db.step(
+      "count_deals_rows",
+      """
+        alter table deal
+          add explored_count bigint not null default 0,
+          add move_count bigint not null default 0
+        """,
+    ),
   ]
 }

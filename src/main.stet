@@ -46,6 +46,7 @@ fn main() {
   // Everyone uploads to the same daily deal, so serializable transactions would keep conflicting.
   // They wait their turn at `access.lock_deal` instead.
   var opened = db.open_from_settings(db.all_read_committed())
+  opened.idle_transaction_timeout = 30s  // A transaction is idle while its deal is being solved.
   opened.migrate<database.Migrations>()
 
   // Up to four cores serve requests. They share what's created above, and the database's

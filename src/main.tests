@@ -156,6 +156,23 @@ test "a position that's incomplete or malformed is refused" {
   })
 }
 
+test "a full deal refuses new positions, and still takes a repeat" {
+  with_server(() => {
+    app = client_with_deal()
+    with db.Pool = db.new_pool(), db.Db = test_db.of_scene() {
+      (explored, moves) = each((499_998, 0), (0, 2_499_997))
+      _ = db.execute("update deal set explored_count = {explored}, move_count = {moves}")
+    }
+
+    expect upload(app, "a b c").status() == 200
+    expect upload(app, "b c, c a").text_at("code") == "deal_full"
+    expect upload(app, "a b c, b c").body == `{"added":1}`
+    expect upload(app, "c a").text_at("code") == "deal_full"
+    expect upload(app, "a b c, b c").body == `{"added":0}`
+    expect stored_positions() == "a explored, b explored, c unexplored"
+  })
+}
+
 // ## Outlooks
 
 fn stored_outlooks() -> Text {

@@ -4,6 +4,7 @@ import json { Json }
 import sql { Row }
 import server/db { Tx }
 import server/http
+import server/slots
 import server/verbs { Verbs }
 import ./access { GameClient, LockedDeal }
 import ./database { Kind }
@@ -11,10 +12,14 @@ import ./names { Label, MoveName, Name }
 import ./outlooks
 import ./solver { PositionId }
 
+// One upload may have to solve its whole deal again. These quotas keep that within the route's
+// limits.
+const max_explored = 500_000
+const max_moves = 2_500_000
+
 pub fn add_routes(edit router: http.Router<Text>) {
-  router.with(http.Options { max_body: 4 << 20, cpu: 10s }, group => {
-    group.change("POST /deals/:deal/positions", upload)
-  })
+  limits = http.Options { max_body: 4 << 20, memory: 2 << 30, cpu: 30s, time_limit: 5m }
+  router.with(limits, group => group.write("POST /deals/:deal/positions", upload))
 }
 
 // No field has a default. A position whose `moves` or `is_win` was left out by mistake would pass
@@ -25,15 +30,37 @@ data Upload is Json { positions: List<Position> }
 
 data Receipt is Json { added: Int }
 
-fn upload(client: GameClient, edit tx: Tx, deal: Name, body: Upload) -> Receipt {
-  locked = access.lock_deal(edit tx, client, deal)
-  stored = load_explored(edit tx, locked, body.positions.map(position => position.label))
-  added = new_positions(body.positions, stored)
+// Uploads to a deal wait their turn here as well as at its lock. A queue at the lock would hold all
+// of the database's connections, and leave none for players.
+fn upload(client: GameClient, deal: Name, body: Upload) -> Receipt {
+  slots.run_when_free("upload to {deal}", () => 1, 2m, () => {
+    db.transaction(
+      tx => add_positions(edit tx, access.lock_deal(edit tx, client, deal), body.positions)
+    )
+  }) else fail error.new(429, "That deal has too many uploads waiting.", code: "busy")
+}
+
+fn add_positions(edit tx: Tx, deal: LockedDeal, uploaded: [Position]) -> Receipt {
+  stored = load_explored(edit tx, deal, uploaded.map(position => position.label))
+  added = new_positions(uploaded, stored)
   if not added.is_empty() {
-    outlooks.carry_back(edit tx, locked, save(edit tx, locked, added))
+    use_quota(edit tx, deal, added)
+    outlooks.carry_back(edit tx, deal, save(edit tx, deal, added))
   }
 
   Receipt { added: added.size }
+}
+
+fn use_quota(edit tx: Tx, deal: LockedDeal, added: [Position]) {
+  move_count = added.sum(position => position.moves.size)
+  updated = tx.execute_and_count("""
+    update {access.locked_row(deal)}
+    set explored_count = explored_count + {added.size}, move_count = move_count + {move_count}
+    where explored_count + {added.size} <= {max_explored} and move_count + {move_count} <= {max_moves}
+    """)
+  if updated == 0 {
+    fail error.conflict("That deal has no room for these.", code: "deal_full")
+  }
 }
 
 // Returns the uploaded positions that aren't `known` yet, once each and with their moves in order
