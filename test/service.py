@@ -1,0 +1,61 @@
+"""Starts the built program in $PROGRAM on the database in $DATABASE_URL, for the scripts to call."""
+import contextlib
+import json
+import os
+import subprocess
+import time
+import urllib.error
+import urllib.request
+
+ADMIN_TOKEN = "the-operator's-token-for-scripts"
+
+
+class Server:
+    def __init__(self, port):
+        self.url = f"http://127.0.0.1:{port}"
+
+    def call(self, token, method, path, body=None, status=200):
+        data = None if body is None else json.dumps(body, separators=(",", ":")).encode()
+        headers = {"authorization": f"Bearer {token}", "content-type": "application/json"}
+        request = urllib.request.Request(self.url + path, data, headers, method=method)
+        try:
+            reply = urllib.request.urlopen(request, timeout=330)
+        except urllib.error.HTTPError as refusal:
+            reply = refusal
+        text = reply.read()
+        assert reply.status == status, f"{method} {path}: {reply.status} {text[:300]}"
+        return json.loads(text)
+
+    def add_client(self, name):
+        return self.call(ADMIN_TOKEN, "POST", f"/clients/{name}/token", status=201)["token"]
+
+    def add_player(self, client, name):
+        return self.call(client, "POST", f"/players/{name}/token", status=201)["token"]
+
+    def upload(self, client, deal, positions, status=200):
+        return self.call(client, "POST", f"/deals/{deal}/positions", {"positions": positions}, status)
+
+
+def position(label, moves, is_win=False):
+    """`moves` maps each move's name to the label that it leads to."""
+    return {"label": label, "is_win": is_win, "moves": [{"name": n, "to": to} for n, to in moves.items()]}
+
+
+@contextlib.contextmanager
+def running(copy=0):
+    port = int(os.environ.get("PORT", 8080)) + copy
+    settings = dict(os.environ, PORT=str(port), ADMIN_TOKEN=ADMIN_TOKEN)
+    process = subprocess.Popen([os.environ["PROGRAM"]], env=settings, stdout=subprocess.PIPE)
+    try:
+        assert process.stdout.readline().startswith(b"ready"), "the server didn't start"
+        yield Server(port)
+    finally:
+        process.terminate()
+        process.wait()
+
+
+@contextlib.contextmanager
+def timed(what):
+    began = time.monotonic()
+    yield
+    print(f"{what}: {time.monotonic() - began:.2f} s", flush=True)
