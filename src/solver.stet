@@ -1,6 +1,8 @@
 // Carries wins and losses backward through a graph of positions. It knows no card rules, and no
 // SQL.
 
+part solver_claims
+
 pub type PositionId = Int
 
 // What can be said of a position, from best to worst.
@@ -40,19 +42,42 @@ pub data Finding { outlook: Outlook, best_move: Move? }
 // the positions around that part the outlooks that they already have, and leave out their moves.
 pub fn solve(given: Map<PositionId, Outlook>, moves: [Move]) -> Map<PositionId, Finding> {
   require moves.all(move => given.has(move.from) and given.has(move.to))
+  claim is_solution(given, moves, result)
 
   incoming = moves.group_by(move => move.to)
   var findings = Map<PositionId, Finding>(), pending = Heap<Pending>()
   for position, outlook in given {
+    invariant every id: Int { findings.has(id) == (given.has(id) and not _rest.has(id)) }
+    invariant every id, found in findings { found.outlook == given[id] and found.best_move is none }
+    invariant every id, found in findings {
+      found.outlook is :lost or is_pending(pending, id, found.outlook)
+    }
+
     findings[position] = Finding { outlook, best_move: none }
     if outlook is not :lost { pending.push(Pending { position, outlook }, is_ahead) }
   }
 
   // The best goes first, as in Dijkstra's algorithm, so each position is carried back only once.
-  while pending.pop(is_ahead) is some(next) {
+  loop {
+    invariant is_sound_so_far(given, moves, findings)
+    invariant every move in moves {
+      is_offered(findings, move) or is_pending(pending, move.to, findings[move.to].outlook)
+    }
+
+    next = pending.pop(is_ahead) else break
     if findings[next.position].outlook != next.outlook { continue }  // It has improved since.
     offered = next.outlook.a_move_earlier()
-    for move in incoming.get(next.position) else continue {
+    arriving = incoming.get(next.position) else continue
+    for at, move in arriving {
+      invariant is_sound_so_far(given, moves, findings)
+      invariant findings[next.position].outlook == next.outlook
+      invariant every done in arriving[..at] { is_offered(findings, done) }
+      invariant every other in moves {
+        other.to == next.position
+          or is_offered(findings, other)
+          or is_pending(pending, other.to, findings[other.to].outlook)
+      }
+
       if offered.is_better_than(findings[move.from].outlook) {
         findings[move.from] = Finding { outlook: offered, best_move: move }
         pending.push(Pending { position: move.from, outlook: offered }, is_ahead)
