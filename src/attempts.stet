@@ -96,6 +96,20 @@ fn follow(edit tx: Tx, deal: Deal, played: [MoveName]) -> List<Stop> {
 // Says how an attempt stands, or fails if it can't have been played. It's given no outlooks, so
 // neither its answer nor its refusal can serve as a hint.
 fn state_after(stops: [Stop], move_count: Size, gives_up: Bool) -> State {
+  // Ending an attempt opens hints. It ends if the player gives up or the game is over, and only
+  // then.
+  claim if succeeds {
+    stops.last() is some(end)
+      and (result is not :playing) == (gives_up or end.kind is :win or not end.has_moves)
+  }
+
+  // Every move has to have been followed, and then only an unexplored position or a win is in the
+  // way.
+  claim succeeds
+    == (stops.size > move_count and every played, stop in stops {
+      stop.kind is :explored or (stop.kind is :win and played >= move_count)
+    })
+
   for played, stop in stops {
     if stop.kind is :unexplored { fail not_uploaded(played) }
     if stop.kind is :win and played < move_count {

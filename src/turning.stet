@@ -11,6 +11,11 @@ pub data TurningPoints {
 
 // `verdicts` has the start's, and then the one after each move.
 pub fn turning_points(verdicts: [Verdict]) -> TurningPoints {
+  claim if result.last_winnable is some(at) { verdicts.get(at) is some(:winnable) }
+  claim every at, verdict in verdicts {
+    if verdict is :winnable { result.last_winnable is some(last) and at <= last }
+  }
+
   TurningPoints {
     last_winnable: verdicts.find_last_where(verdict => verdict is :winnable),
     first_unknown: verdicts.find(:unknown),
@@ -21,6 +26,17 @@ pub fn turning_points(verdicts: [Verdict]) -> TurningPoints {
 // Returns the number of the move that lost, counting from 1. No move is blamed while an unknown
 // position lies between the winnable ones and the lost.
 pub fn losing_move(verdicts: [Verdict]) -> Size? {
+  // A move is never blamed unless the game could be won just before it, and not after it.
+  claim if result is some(number) {
+    verdicts.get(number - 1) is some(:winnable) and verdicts.get(number) is some(:lost)
+  }
+
+  claim if result is none {
+    every number in 1..verdicts.size {
+      not (verdicts[number - 1] is :winnable and verdicts[number] is :lost)
+    }
+  }
+
   for number in 1..verdicts.size {
     if verdicts[number - 1] is :winnable and verdicts[number] is :lost { return number }
   }
