@@ -118,6 +118,7 @@ pub proof fn lost_is_hopeless(
   require findings.get(start)?.outlook is some(:lost)
   claim given.get(end_of(start, line)) is some(:lost)
 
+  // Anything else at the end of the line would have made the start better than lost.
   nothing_is_missed(given, moves, findings, start, line)
 }
 
