@@ -4,6 +4,7 @@ import keys { FakeKeys }
 import random
 import sql
 import tasks
+import server/access_test { Customer }
 import server/db { Schema }
 import server/scenarios { Reply, TestClient, anonymous, as_user }
 import server/test_db
@@ -557,4 +558,30 @@ test "nobody else can review an attempt" {
     _ = (play(ann, "ab", number: 7), play(bo, "ab"))
     expect review(bo, number: 7).status() == 404 and review(app, number: 7).status() == 403
   })
+}
+
+// ## Every route
+
+// The players share a deal, and each has an attempt of their own number.
+fn set_up_player(name: Str) -> Customer {
+  app = client_with_deal()
+  _ = upload(app, "a b c, b d, c!, d")
+  (player, number) = (add_player(app, name), if name == access_test.names[0] { 11 } else { 12 })
+  for moves in ["", "ab", "ab bd"] { _ = play(player, moves, number: number) }
+  _ = (player.get("/deals/daily/attempts/{number}"), review(player, number))
+  Customer { people: [player] }
+}
+
+// This finds each route by itself, including any that's added later.
+test "each route keeps players apart" {
+  set_time_limit(5m)
+  access_test.run(with_server, set_up_player, [
+    :shared("GET /deals/:deal"),
+    :shared("GET /deals/:deal/hint"),
+    // No player can call these, which is tested above.
+    :untested("/clients/*"),
+    :untested("/players/*"),
+    :untested("PUT /deals/:deal"),
+    :untested("POST /deals/:deal/positions"),
+  ])
 }
