@@ -1,0 +1,42 @@
+#!/usr/bin/env python3
+"""Fills a deal to both of its quotas, so that the last upload changes every position's outlook.
+
+It takes a few minutes. Run it with the built program in PROGRAM and an empty database in DATABASE_URL.
+"""
+import pathlib
+import random
+import sys
+
+sys.dont_write_bytecode = True
+sys.path.insert(0, str(pathlib.Path(__file__).parent.parent / "test"))
+from service import position, running, timed
+
+LAST = 499_999
+
+
+def name(i):
+    return str(i).rjust(100, "m")
+
+
+def link(i):
+    """One move goes on, one goes back, and three go to positions that nobody has explored."""
+    unexplored = {side: f"{i}{side}" for side in "abc"}
+    return position(str(i), {name(i): str(i + 1), "back": str(random.randint(0, i)), **unexplored})
+
+
+with running() as server:
+    client = server.add_client("app")
+    player = server.add_player(client, "ann")
+    server.call(client, "PUT", "/deals/full", {"start": "0"})
+    for start in range(0, LAST, 10_000):
+        with timed(f"from position {start}"):
+            server.upload(client, "full", [link(i) for i in range(start, min(start + 10_000, LAST))])
+
+    with timed("the win"):
+        server.upload(client, "full", [position(str(LAST), {}, is_win=True)])
+
+    assert server.upload(client, "full", [position("0a", {})], status=409)["code"] == "deal_full"
+    server.call(player, "PUT", "/deals/full/attempts/1", {"moves": [], "give_up": True})
+    with timed("the review"):
+        review = server.call(player, "GET", "/deals/full/attempts/1/review")
+    assert review["last_winnable"]["winning_moves"] == [name(i) for i in range(LAST)]
