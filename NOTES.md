@@ -12,3 +12,16 @@
 4. I'm told nothing about a deal's outcome until I've finished an attempt at it or given up.
 5. Only a trusted game client can add to what's known, and nothing that's been uploaded is changed or lost.
 6. Nobody else sees or changes my attempts.
+
+## Other rules
+- Labels and names are compared byte for byte, and can't hold a NUL. A label means nothing outside its deal.
+- The order of a position's moves doesn't matter, but their names have to differ. Two may lead to the same position.
+- `is_win` and `moves` have to be sent, so that a position is never taken for a dead end by mistake.
+- A position may be uploaded before any move is known to lead to it.
+- A win may list moves, but an attempt can't go on past one.
+- Saving an attempt replaces its moves, so an undo is a shorter list. Once it has ended, it can't be changed.
+- To give up without playing, save an attempt with no moves and `give_up`.
+- Giving up at a win, or with no legal move, counts as `won` or `stuck`.
+- Verdicts aren't shown to game clients or the operator. A client can issue its own players' tokens, so it's trusted not to peek.
+- Two clients' players are different people, even under the same name. Replacing a client's token leaves its players' tokens and its uploads as they are.
+- Nothing is ever deleted.
