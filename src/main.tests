@@ -463,6 +463,7 @@ test "a hint has the moves to a win, or else to an unexplored position" {
       == `{"position":"d","verdict":"unknown","next_move":"de","worth_trying":["de","ex"]}`
     expect hint(ann, "x").body == `{"position":"x","verdict":"unknown","worth_trying":[]}`
     expect hint(ann, "nowhere").text_at("code") == "no_such_position"
+    expect ann.get("/deals/daily/hint?position=%00").text_at("field") == "position"
   })
 }
 
