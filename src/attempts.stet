@@ -103,6 +103,16 @@ fn state_after(stops: [Stop], move_count: Size, gives_up: Bool) -> State {
       and (result is not :playing) == (gives_up or end.kind is :win or not end.has_moves)
   }
 
+  // How it ends is the game's to say. Giving up counts only while there's a move left to play.
+  claim if succeeds {
+    stops.last() is some(end) and match result {
+      :won => end.kind is :win
+      :stuck => end.kind is :explored and not end.has_moves
+      :gave_up => end.kind is :explored and end.has_moves and gives_up
+      :playing => end.kind is :explored and end.has_moves and not gives_up
+    }
+  }
+
   // Every move has to have been followed, and then only an unexplored position or a win is in the
   // way.
   claim succeeds

@@ -16,11 +16,20 @@ pub fn turning_points(verdicts: [Verdict]) -> TurningPoints {
     if verdict is :winnable { result.last_winnable is some(last) and at <= last }
   }
 
+  claim is_first(verdicts, :unknown, result.first_unknown)
+  claim is_first(verdicts, :lost, result.first_lost)
+
   TurningPoints {
     last_winnable: verdicts.find_last_where(verdict => verdict is :winnable),
     first_unknown: verdicts.find(:unknown),
     first_lost: verdicts.find(:lost),
   }
+}
+
+// `found` is the first place that has the verdict, and is none only if no place has it.
+spec fn is_first(verdicts: [Verdict], wanted: Verdict, found: Size?) -> Bool {
+  at = found else return not verdicts.has(wanted)
+  verdicts.get(at) == some(wanted) and not verdicts[..at].has(wanted)
 }
 
 // Returns the number of the move that lost, counting from 1. No move is blamed while an unknown
