@@ -140,5 +140,7 @@ pub Migrations is db.Schema {
           add move_count bigint not null default 0
         """,
     ),
+    db_rules.on_update("ended_attempt_is_final", "attempt", "old.state = 'playing'"),
+    db_rules.on_delete("attempt_is_never_removed", "attempt", "false"),
   ]
 }

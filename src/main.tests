@@ -380,6 +380,26 @@ test "an attempt that has ended can be sent again, but not changed" {
   })
 }
 
+test "the database refuses to change an attempt that has ended, or to remove any" {
+  with_server(() => {
+    (ann, _) = player_of("a b c, b, c!")
+    (moves, give_up) = each(("ab", false), ("ac", false), ("", true))
+    ended = play(ann, moves, give_up).body
+    _ = play(ann, "", number: 2)
+    with db.Pool = db.new_pool(), db.Db = test_db.of_scene() {
+      expect_refused("ended_attempt_is_final", "update attempt set state = 'playing'")
+      expect_refused(
+        "ended_attempt_is_final",
+        "update attempt set moves = array['x'], position_ids = array[1, 1]",
+      )
+      expect_refused("attempt_is_never_removed", "delete from attempt where number = 1")
+      expect_refused("attempt_is_never_removed", "delete from attempt where number = 2")
+    }
+
+    expect ann.get("/deals/daily/attempts/1").body == ended
+  })
+}
+
 test "an attempt has to be legal, and pass only through uploaded positions" {
   with_server(() => {
     (ann, app) = player_of("b c d, c! b")
