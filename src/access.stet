@@ -148,7 +148,11 @@ pub fn own_attempts(player: Player) -> sql.Writable<Attempts> { Attempts.writabl
 // other way to reach them is with a HintsOpen.
 
 pub type Outlooks {}
-Outlooks is tables.Shared { name = "outlook" }
+
+Outlooks is tables.Shared {
+  name = "outlook"
+  fixed = ["position_id"]
+}
 
 pub fn writable_outlooks(_: LockedDeal) -> sql.Writable<Outlooks, sql.Everyone> { Outlooks.rows() }
 

@@ -18,9 +18,10 @@ pub State is Json
 pub State is Row
 
 // What an outlook has to be backed by when it's written: a lost position by moves that all lead to
-// lost ones, and a winnable one by a move that leads nearer to a win. It stays backed, since moves
-// and settled verdicts never change. `db_rules.always` could say that in one step, but it would
-// check every position that leads to a changed one, which makes uploads several times slower.
+// lost ones, and a winnable one by a move that leads nearer to a win. It stays backed, since other
+// rules below say that an explored position's moves are never added to, changed or removed, and
+// that a settled verdict is final. `db_rules.always` could say that in one step, but it would check
+// every position that leads to a changed one, which makes uploads several times slower.
 const is_backed: Literal = """
   new.verdict = 'unknown'
   or (new.verdict = 'lost'
@@ -142,5 +143,28 @@ pub Migrations is db.Schema {
     ),
     db_rules.on_update("ended_attempt_is_final", "attempt", "old.state = 'playing'"),
     db_rules.on_delete("attempt_is_never_removed", "attempt", "false"),
+    // A row's `xmin` is the transaction that last wrote it. An explored position's row is never
+    // written again, so only the transaction that explored it can give it moves. A savepoint has an
+    // id of its own, so don't save positions in one. db_rules can't ask which transaction it's in.
+    db.step(
+      "move_comes_with_its_position",
+      """
+        create function move_comes_with_its_position() returns trigger language plpgsql as $$
+        begin
+          if exists (
+            select 1 from (select distinct from_id from added) m
+            where (
+              select p.kind <> 'unexplored' and p.xmin = pg_current_xact_id()::xid
+              from position p where p.id = m.from_id) is not true)
+          then
+            raise check_violation using constraint = 'move_comes_with_its_position';
+          end if;
+          return null;
+        end $$;
+        create trigger move_comes_with_its_position after insert on move
+          referencing new table as added
+          for each statement execute function move_comes_with_its_position()
+        """,
+    ),
   ]
 }

@@ -338,6 +338,35 @@ test "the database refuses a verdict that the moves don't back, and a change to 
   })
 }
 
+// A move from a lost position to the win would leave its verdict standing, and wrong.
+test "the database refuses a move that doesn't come with its position" {
+  with_server(() => {
+    _ = upload(client_with_deal(), "a b c d, b b, c!, d x, e")
+    expect stored_positions()
+      == "a explored, b explored, c win, d explored, e explored, x unexplored"
+    with db.Pool = db.new_pool(), db.Db = test_db.of_scene() {
+      for label in ["a", "b", "c", "d", "e", "x"] {
+        expect_refused(
+          "move_comes_with_its_position",
+          """
+            insert into move select p.id, 9, 'late', win.id from position p, position win
+            where p.label = {label} and win.label = 'c'
+            """,
+        )
+      }
+
+      // Nor can a position be passed off as newly explored, by writing its row again.
+      expect_refused(
+        "position_is_explored_once",
+        """
+          with touched as (update position set kind = kind where label = 'b' returning id)
+          insert into move select id, 9, 'late', id from touched
+          """,
+      )
+    }
+  })
+}
+
 fn expect_refused(rule: Str, statement: sql.Statement) {
   expect db.execute(statement) fails e and "{e.detail()}".contains(rule)
 }
