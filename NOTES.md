@@ -3,6 +3,7 @@
 ## Open questions
 - **Do hints close again for a second attempt?** The spec withholds them "until the player has finished an attempt or asked to give up". For now they open for that player on that deal, and stay open.
 - **When is an attempt finished?** For now, when it reaches a win or a position with no legal moves. Reaching a lost position that still has moves doesn't finish it, since saying so would be a hint.
+- **May a refusal say that a move comes after a win?** For now it doesn't. That was the code `already_won`, which let a player check a line for a win without ending an attempt, against rule 4. A client that looked for it now gets `illegal_move`, with the same 422.
 - **What if a trusted client uploads a wrong list of moves?** For now the first upload of a position stands, and one that disagrees is refused. Nothing takes a position back, so the only cure is a new deal under another name.
 
 ## Rules that must always hold
@@ -18,7 +19,7 @@
 - The order of a position's moves doesn't matter, but their names have to differ. Two may lead to the same position.
 - `is_win` and `moves` have to be sent, so that a position is never taken for a dead end by mistake.
 - A position may be uploaded before any move is known to lead to it.
-- A win may list moves, but an attempt can't go on past one.
+- A win may list moves, but an attempt can't go on past one. The next move is refused as `illegal_move`, just as at a dead end.
 - Saving an attempt replaces its moves, so an undo is a shorter list. Once it has ended, it can't be changed.
 - To give up without playing, save an attempt with no moves and `give_up`.
 - Giving up at a win, or with no legal move, counts as `won` or `stuck`.

@@ -62,7 +62,7 @@ An error is `{"error": "…"}`, and these have a `code` too:
 | 403 | `hints_withheld` |
 | 404 | `no_such_deal`, `no_such_attempt`, `no_such_position` |
 | 409 | `start_differs`, `position_differs`, `deal_full`, `not_uploaded`, `attempt_ended` |
-| 422 | `illegal_move`, `already_won` |
+| 422 | `illegal_move` |
 | 429 | `busy` |
 
 ## Limits

@@ -93,8 +93,8 @@ fn follow(edit tx: Tx, deal: Deal, played: [MoveName]) -> List<Stop> {
     """)
 }
 
-// Says how an attempt stands, or fails if it can't have been played. It's given no outlooks, so
-// neither its answer nor its refusal can serve as a hint.
+// Says how an attempt stands, or fails if it can't have been played. It's given no outlooks, and
+// `keeps_wins_hidden` shows that a refusal can't serve as a hint.
 fn state_after(stops: [Stop], move_count: Size, gives_up: Bool) -> State {
   // Ending an attempt opens hints. It ends if the player gives up or the game is over, and only
   // then.
@@ -122,15 +122,13 @@ fn state_after(stops: [Stop], move_count: Size, gives_up: Bool) -> State {
 
   for played, stop in stops {
     if stop.kind is :unexplored { fail not_uploaded(played) }
-    if stop.kind is :win and played < move_count {
-      fail error.new(422, "Move {played + 1} comes after the win.", code: "already_won")
-    }
+
+    // This refusal ends no attempt, so it mustn't give away that there's a win here.
+    if stop.kind is :win and played < move_count { fail illegal_move(played + 1) }
   }
 
   last = stops.last() else fail not_uploaded(0)
-  if stops.size <= move_count {
-    fail error.new(422, "Move {stops.size} isn't legal there.", code: "illegal_move")
-  }
+  if stops.size <= move_count { fail illegal_move(stops.size) }
 
   if last.kind is :win { return :won }
   if not last.has_moves { return :stuck }
@@ -139,4 +137,33 @@ fn state_after(stops: [Stop], move_count: Size, gives_up: Bool) -> State {
 
 fn not_uploaded(played: Int) -> error.Error {
   error.conflict("The position after {played} moves hasn't been uploaded.", code: "not_uploaded")
+}
+
+fn illegal_move(number: Int) -> error.Error {
+  error.new(422, "Move {number} isn't legal there.", code: "illegal_move")
+}
+
+type Told = state(State) | refusal(error.Error)
+
+fn told(stops: [Stop], move_count: Size, gives_up: Bool) -> Told {
+  :state(state_after(stops, move_count, gives_up) catch e { return :refusal(e) })
+}
+
+// Put a dead end in the place of any win that some moves pass through. The player is told just the
+// same, word for word, unless the attempt ends there. Nothing calls this.
+pub fn keeps_wins_hidden(
+  stops: [Stop],
+  at: Size,
+  move_count: Size,
+  gives_up: Bool,
+) -> ProofOnly<Bool> fails nothing {
+  require at < stops.size <= move_count + 1, stops[at].kind is :win
+  claim result
+
+  dead_end = Stop { ..stops[at], kind: :explored, has_moves: false }
+  with_win = told(stops, move_count, gives_up)
+  without = told(stops[..at] + [dead_end], move_count, gives_up)
+  proof_only(
+    identical(with_win, without) or (with_win is :state(:won) and without is :state(:stuck))
+  )
 }

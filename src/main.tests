@@ -8,6 +8,7 @@ import server/access_test { Customer }
 import server/db { Schema }
 import server/scenarios { Reply, TestClient, anonymous, as_user }
 import server/test_db
+import server/two_worlds
 
 with scenarios
 
@@ -438,7 +439,8 @@ test "an attempt has to be legal, and pass only through uploaded positions" {
     expect play(ann, "ab bd da").text_at("code") == "not_uploaded"
     expect play(ann, "ab ab bc").body
       == `{"error":"Move 2 isn't legal there.","code":"illegal_move"}`
-    expect play(ann, "ab bc cb").text_at("code") == "already_won"
+    expect play(ann, "ab bc cb").body  // The win lists that move, but the game is over.
+      == `{"error":"Move 3 isn't legal there.","code":"illegal_move"}`
     expect ann.get("/deals/daily/attempts/1").text_at("code") == "no_such_attempt"
   })
 }
@@ -498,6 +500,45 @@ test "hints are withheld until that player has ended an attempt at that deal" {
     _ = play(ann, "", number: 2)
     expect hint(ann, "a").status() == 200
   })
+}
+
+// The secret is whether c is a win or a dead end. Bo has given up, so he can tell.
+fn play_beside_secret(edit worlds: two_worlds.Worlds, graph: Str) {
+  (ann, app) = player_of(graph)
+  bo = add_player(app, "bo")
+  _ = play(bo, "ab", give_up: true)
+
+  // Ann's hints are open at another deal.
+  _ = app.put("/deals/other", `{"start":"a"}`)
+  _ = upload(app, "a b, b", deal: "other")
+  _ = ann.put("/deals/other/attempts/1", `{"moves":["ab"]}`)
+
+  _ = worlds.secretly_either(bo, [ann], () => upload(app, "c! a"), () => upload(app, "c"))
+
+  // She goes down each line, legal or not, and on past its end. Only stopping at c would end it.
+  for line in ["", "ab", "ab ba", "ad", "ad dd", "ad dx", "ab bc ca", "ab bc ca ab bc"] {
+    _ = (play(ann, line), ann.get("/deals/daily/attempts/1"), review(ann))
+    _ = (play(ann, "{line} zz"), play(ann, "{line} zz", give_up: true))
+  }
+
+  for position in ["a", "b", "c", "d", "x", "nowhere"] {
+    _ = (hint(ann, position), ann.get("/deals/other/hint?position={position}"))
+  }
+
+  expect hint(ann, "a").text_at("code") == "hints_withheld"
+}
+
+// After the scene, Ann tries every route, including any that's added later.
+test "until hints open, a player is told the same whether or not the deal can be won" {
+  set_time_limit(5m)
+
+  // Without the win, the first deal is lost and the second is unknown.
+  graph = each("a b d, b a c, d d", "a b d, b a c, d d x")
+
+  // A made-up save may give up, which is meant to tell. So the scene has saves of its own.
+  two_worlds.run(with_server, worlds => play_beside_secret(edit worlds, graph), except: [
+    "PUT /deals/:deal/attempts/:number",
+  ])
 }
 
 test "a hint has the moves to a win, or else to an unexplored position" {
