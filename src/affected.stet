@@ -1,0 +1,86 @@
+// Solves the part of a deal that an upload can affect, among the outlooks that are stored around
+// it. It sends no SQL.
+import sql { Row }
+import ./database { Verdict }
+import ./solver { Finding, Move, Outlook, PositionId }
+
+// A move's number is its place in `targets`.
+pub data Explored { is_win: Bool, targets: List<PositionId> }
+
+// Any position that isn't in one of these is unexplored, or else is outside the part being solved.
+pub type Positions = Map<PositionId, Explored>
+
+// `best_move` is a move's number. Following those from row to row gives a list of moves to the
+// nearest win, or failing that, to the nearest unexplored position.
+pub data OutlookRow { position_id: PositionId, verdict: Verdict, steps: Size?, best_move: Int? }
+  where (steps is none) == (verdict is :lost)
+
+pub OutlookRow is Row
+
+pub type Rows = Map<PositionId, OutlookRow>
+
+fn row_of(position_id: PositionId, finding: Finding) -> OutlookRow {
+  best_move = finding.best_move?.number
+  match finding.outlook {
+    :winnable(steps) => OutlookRow { position_id, verdict: :winnable, steps, best_move }
+    :unknown(steps) => OutlookRow { position_id, verdict: :unknown, steps, best_move }
+    :lost => OutlookRow { position_id, verdict: :lost, steps: none, best_move }
+  }
+}
+
+// A position has no row until it's explored.
+fn outlook_of(stored: OutlookRow?) -> Outlook {
+  row = stored else return :unknown(0)
+  steps = row.steps else return :lost
+  if row.verdict is :winnable { :winnable(steps) } else { :unknown(steps) }
+}
+
+// What a position offers before any of its moves is looked at.
+fn Explored.outlook_by_itself(self) -> Outlook {
+  if @is_win { :winnable(0) } else { :lost }
+}
+
+// Returns the positions whose stored rows `changed_rows` has to be given.
+pub fn needed_ids(affected: Positions) -> Set<PositionId> {
+  var ids = Set<PositionId>()
+  for id, position in affected {
+    ids.add(id)
+    ids.extend(position.targets)
+  }
+
+  ids
+}
+
+// Solves `affected` again, and returns those of their rows that differ from what's stored.
+pub fn changed_rows(affected: Positions, stored: Rows) -> Rows {
+  findings = solver.solve(given_outlooks(affected, stored), moves_from(affected))
+  var changed = Rows()
+  for id, _ in affected {
+    row = row_of(id, findings[id])
+    if stored.get(id) != some(row) { changed[id] = row }
+  }
+
+  changed
+}
+
+// An affected position starts afresh, and any other keeps the outlook that it has.
+fn given_outlooks(affected: Positions, stored: Rows) -> Map<PositionId, Outlook> {
+  var given = Map<PositionId, Outlook>()
+  for id, position in affected {
+    given[id] = position.outlook_by_itself()
+    for to in position.targets {
+      if not affected.has(to) { given[to] = outlook_of(stored.get(to)) }
+    }
+  }
+
+  given
+}
+
+fn moves_from(affected: Positions) -> List<Move> {
+  var moves = List<Move>()
+  for from, position in affected {
+    for number, to in position.targets { moves.push(Move { from, number, to }) }
+  }
+
+  moves
+}
