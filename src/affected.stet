@@ -2,7 +2,9 @@
 // it. It sends no SQL.
 import sql { Row }
 import ./database { Verdict }
-import ./solver { Finding, Move, Outlook, PositionId }
+import ./solver { Finding, Move, Outlook, PositionId, is_as_good, is_exactly }
+
+part affected_claims
 
 // A move's number is its place in `targets`.
 pub data Explored { is_win: Bool, targets: List<PositionId> }
@@ -42,6 +44,10 @@ fn Explored.outlook_by_itself(self) -> Outlook {
 
 // Returns the positions whose stored rows `changed_rows` has to be given.
 pub fn needed_ids(affected: Positions) -> Set<PositionId> {
+  claim every id, position in affected {
+    result.has(id) and every to in position.targets { result.has(to) }
+  }
+
   var ids = Set<PositionId>()
   for id, position in affected {
     ids.add(id)
@@ -53,11 +59,36 @@ pub fn needed_ids(affected: Positions) -> Set<PositionId> {
 
 // Solves `affected` again, and returns those of their rows that differ from what's stored.
 pub fn changed_rows(affected: Positions, stored: Rows) -> Rows {
-  findings = solver.solve(given_outlooks(affected, stored), moves_from(affected))
+  claim every id, row in result { affected.has(id) and row.position_id == id }
+  claim every id, position in affected { is_right(id, position, stored, result) }
+
+  given = given_outlooks(affected, stored)
+  moves = moves_from(affected)
+  findings = solver.solve(given, moves)
   var changed = Rows()
   for id, _ in affected {
+    invariant every done, row in changed {
+      affected.has(done) and not _rest.has(done) and row.position_id == done
+    }
+
+    invariant every done, _ in affected {
+      _rest.has(done) or row_after(stored, changed, done) == some(row_of(done, findings[done]))
+    }
+
     row = row_of(id, findings[id])
     if stored.get(id) != some(row) { changed[id] = row }
+  }
+
+  prove every id, position in affected { is_right(id, position, stored, changed) } by {
+    prove every to in position.targets {
+      outlook_of(row_after(stored, changed, to)) == findings[to].outlook
+    }
+
+    prove every number, to in position.targets {
+      is_as_good(findings[id].outlook, findings[to].outlook, 1)
+    } by {
+      prove moves.has(Move { from: id, number, to })
+    }
   }
 
   changed
@@ -65,11 +96,18 @@ pub fn changed_rows(affected: Positions, stored: Rows) -> Rows {
 
 // An affected position starts afresh, and any other keeps the outlook that it has.
 fn given_outlooks(affected: Positions, stored: Rows) -> Map<PositionId, Outlook> {
+  claim every id, position in affected {
+    result.has(id) and every to in position.targets { result.has(to) }
+  }
+
+  claim every id, outlook in result { outlook == starting_outlook(affected, stored, id) }
+
   var given = Map<PositionId, Outlook>()
-  for id, position in affected {
-    given[id] = position.outlook_by_itself()
-    for to in position.targets {
-      if not affected.has(to) { given[to] = outlook_of(stored.get(to)) }
+  for id in needed_ids(affected) {
+    given[id] = if affected.get(id) is some(position) {
+      position.outlook_by_itself()
+    } else {
+      outlook_of(stored.get(id))
     }
   }
 
@@ -77,6 +115,14 @@ fn given_outlooks(affected: Positions, stored: Rows) -> Map<PositionId, Outlook>
 }
 
 fn moves_from(affected: Positions) -> List<Move> {
+  claim every move in result {
+    affected.get(move.from) is some(position) and position.targets.get(move.number) == some(move.to)
+  }
+
+  claim every from, position in affected {
+    every number, to in position.targets { result.has(Move { from, number, to }) }
+  }
+
   var moves = List<Move>()
   for from, position in affected {
     for number, to in position.targets { moves.push(Move { from, number, to }) }

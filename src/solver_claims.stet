@@ -5,7 +5,7 @@ part of solver
 // ## One move at a time
 
 // `near` is no worse than being `distance` moves from `far`.
-spec fn is_as_good(near: Outlook, far: Outlook, distance: Int) -> Bool {
+pub spec fn is_as_good(near: Outlook, far: Outlook, distance: Int) -> Bool {
   match far {
     :winnable(steps) => near is :winnable(n) and n <= steps + distance
     :unknown(steps) => near is :winnable(_) or (near is :unknown(n) and n <= steps + distance)
@@ -14,7 +14,7 @@ spec fn is_as_good(near: Outlook, far: Outlook, distance: Int) -> Bool {
 }
 
 // `near` is just what it is to be `distance` moves from `far`, which isn't lost.
-spec fn is_exactly(near: Outlook, far: Outlook, distance: Int) -> Bool {
+pub spec fn is_exactly(near: Outlook, far: Outlook, distance: Int) -> Bool {
   match far {
     :winnable(steps) => near is :winnable(n) and n == steps + distance
     :unknown(steps) => near is :unknown(n) and n == steps + distance
@@ -30,7 +30,7 @@ spec fn is_offered(findings: Map<PositionId, Finding>, move: Move) -> Bool {
 }
 
 // No move is overlooked, and each outlook comes from what was given or from its best move.
-spec fn is_solution(
+pub spec fn is_solution(
   given: Map<PositionId, Outlook>,
   moves: [Move],
   findings: Map<PositionId, Finding>,
