@@ -88,3 +88,105 @@ pub proof fn upload_keeps_deal_solved(
     }
   }
 }
+
+// ## Whole lines of play
+
+// Where the moves with these numbers lead from `start`. It's none if one of them isn't legal.
+spec fn end_of(deal: Positions, start: PositionId, line: [Int]) -> PositionId? {
+  number = line.first() else return start
+  position = try deal.get(start)
+  end_of(deal, try position.targets.get(number), line[1..])
+}
+
+// What comes of following rows' best moves from `start`, until there's none or `limit` have been
+// played. A hint is that line, which `hints.best_line` reads.
+spec fn recorded_line(deal: Positions, rows: Rows, start: PositionId, limit: Int) -> [Int] {
+  if limit <= 0 { return [] }
+  number = rows.get(start)?.best_move else return []
+  position = deal.get(start) else return []
+  to = position.targets.get(number) else return []
+  [number] + recorded_line(deal, rows, to, limit - 1)
+}
+
+spec fn is_win(deal: Positions, id: PositionId) -> Bool {
+  deal.get(id) is some(position) and position.is_win
+}
+
+// If any line wins, the position is stored as winnable, in no more moves than that. If any leaves
+// what's explored, it isn't stored as lost.
+pub proof fn no_line_is_missed(
+  deal: Positions,
+  rows: Rows,
+  start: PositionId,
+  line: [Int],
+  end: PositionId,
+) {
+  require is_solved(deal, rows), deal.has(start), end_of(deal, start, line) == some(end)
+
+  claim if is_win(deal, end) {
+    rows[start].verdict is :winnable and rows[start].steps is some(steps) and steps <= line.size
+  }
+
+  claim if not deal.has(end) {
+    rows[start].verdict is :winnable or (rows[start].steps is some(steps) and steps <= line.size)
+  }
+
+  prove is_right(start, deal[start], rows, Rows())
+
+  if line.first() is some(number) {
+    to = deal[start].targets[number]
+    prove is_as_good(outlook_of(rows.get(start)), outlook_of(rows.get(to)), 1)
+    if deal.has(to) { no_line_is_missed(deal, rows, to, line[1..], end) }
+  }
+}
+
+// However you play on from a position that's stored as lost, you're somewhere that's been explored
+// and isn't a win.
+pub proof fn stored_loss_is_hopeless(deal: Positions, rows: Rows, start: PositionId, line: [Int]) {
+  require is_solved(deal, rows), rows.get(start)?.verdict is some(:lost)
+  claim if end_of(deal, start, line) is some(end) { deal.has(end) and not is_win(deal, end) }
+
+  if end_of(deal, start, line) is some(end) { no_line_is_missed(deal, rows, start, line, end) }
+}
+
+// The recorded moves are legal, and stop after just the stored steps: at a win if the position is
+// winnable, and otherwise at a position that nobody has explored.
+pub proof fn recorded_moves_arrive(deal: Positions, rows: Rows, start: PositionId, steps: Int) {
+  require is_solved(deal, rows), rows.get(start)?.steps is some(stored) and stored == steps
+  decreases steps
+
+  spec line = recorded_line(deal, rows, start, steps)
+  claim line.size == steps
+  claim end_of(deal, start, line) is some(end)
+    and rows.get(end)?.best_move is none
+    and if rows[start].verdict is :winnable { is_win(deal, end) } else { not deal.has(end) }
+
+  prove is_right(start, deal[start], rows, Rows())
+  if rows[start].best_move is some(number) {
+    to = deal[start].targets[number]
+    if deal.has(to) { recorded_moves_arrive(deal, rows, to, steps - 1) }
+  }
+}
+
+// Whatever order the uploads came in, each position has the verdict and the steps that it would get
+// if the whole deal were solved at once.
+pub proof fn order_is_ignored(deal: Positions, rows: Rows, at_once: Rows, id: PositionId) {
+  require is_solved(deal, rows), identical(at_once, changed_rows(deal, Rows())), deal.has(id)
+  claim rows[id].verdict == at_once[id].verdict and rows[id].steps == at_once[id].steps
+
+  prove is_solved(deal, at_once)
+
+  is_no_worse(deal, rows, at_once, id)
+  is_no_worse(deal, at_once, rows, id)
+}
+
+proof fn is_no_worse(deal: Positions, rows: Rows, other: Rows, id: PositionId) {
+  require is_solved(deal, rows), is_solved(deal, other), deal.has(id)
+  claim is_as_good(outlook_of(rows.get(id)), outlook_of(other.get(id)), 0)
+
+  if other[id].steps is some(steps) {
+    recorded_moves_arrive(deal, other, id, steps)
+    line = recorded_line(deal, other, id, steps)
+    if end_of(deal, id, line) is some(end) { no_line_is_missed(deal, rows, id, line, end) }
+  }
+}
