@@ -651,6 +651,166 @@ test "nobody else can review an attempt" {
   })
 }
 
+// ## Replies against a model
+
+// What's been uploaded to a deal, by label. The model knows nothing else.
+type Pool = Map<Text, SentPosition>
+
+// Returns up to 12 positions in any order, with "a" among them. Two moves may lead to the same
+// place, and nobody ever explores "x".
+fn random_positions(edit rng: random.Rng) -> List<SentPosition> {
+  labels = "abcdefghijkl".char_list()[..3 + rng.below(10)].map(char => "{char}")
+  var positions = List<SentPosition>()
+  for label in labels {
+    var names: List<Text> = ["up", "Up", "draw", "10", "9"]
+    rng.shuffle(edit names)
+    moves = names[..[0, 1, 1, 2, 2, 2, 3, 3][rng.below(8)]].map(name => SentMove {
+      name,
+      to: if rng.below(16) == 0 { "x" } else { labels[rng.below(labels.size)] },
+    })
+
+    positions.push(SentPosition { label, is_win: label != "a" and rng.below(6) == 0, moves })
+  }
+
+  rng.shuffle(edit positions)
+  positions
+}
+
+// Returns something like "winnable 2", "unknown 0" or "lost".
+fn searched(pool: Pool, start: Text) -> Text {
+  graph = Map.of(pool.values(), position => {
+    head = if position.is_win { "{position.label}!" } else { position.label }
+    (position.label, [head] + position.moves.map(move => move.to))
+  })
+
+  outlook_by_search(graph, start)
+}
+
+// Returns the start and the label after each move. The test fails if a move isn't legal.
+fn labels_along(pool: Pool, start: Text, line: [Text]) -> List<Text> {
+  var at = start, labels: List<Text> = [start]
+  for name in line {
+    expect pool.get(at) is some(position) and not position.is_win
+    move = pool[at].moves.first_where(move => move.name == name) else panic("{at} has no {name}")
+    at = move.to
+    labels.push(at)
+  }
+
+  labels
+}
+
+data SeenHint is Json {
+  after_moves: Int?,  // Only in a review.
+  position: Text,
+  verdict: Text,
+  next_move: Text?,
+  winning_moves: List<Text>?,
+  worth_trying: List<Text>?,
+}
+
+// Any shortest line will do, so this plays the one that was sent.
+fn expect_right_hint(pool: Pool, label: Text, seen: SeenHint) {
+  expect seen.position == label
+  expect (seen.winning_moves is not none) == (seen.verdict == "winnable")
+  expect (seen.worth_trying is not none) == (seen.verdict == "unknown")
+  line = seen.winning_moves else seen.worth_trying else []
+  expect seen.next_move == line.first()
+  if seen.verdict == "lost" {
+    expect searched(pool, label) == "lost"
+    return
+  }
+
+  expect searched(pool, label) == "{seen.verdict} {line.size}"
+  end = labels_along(pool, label, line)[line.size]
+  expect pool.get(end)?.is_win == if seen.verdict == "winnable" { some(true) } else { none }
+}
+
+data SeenMove is Json { number: Int, name: Text }
+
+data SeenReview is Json {
+  losing_move: SeenMove?,
+  last_winnable: SeenHint?,
+  first_unknown: SeenHint?,
+  first_lost: SeenHint?,
+}
+
+fn expect_right_review(pool: Pool, played: [Text], seen: SeenReview) {
+  labels = labels_along(pool, "a", played)
+  verdicts = labels.map(label => copy searched(pool, label).cut(' ').0)
+
+  // A position is never better than the one before it, so counting says where each kind begins.
+  winnable = verdicts.count(verdict => verdict == "winnable")
+  unknown = verdicts.count(verdict => verdict == "unknown")
+  lost = verdicts.size - winnable - unknown
+  for (count, at, milestone) in [
+    (winnable, winnable - 1, seen.last_winnable),
+    (unknown, winnable, seen.first_unknown),
+    (lost, winnable + unknown, seen.first_lost),
+  ] {
+    expect milestone?.after_moves == if count > 0 { some(at) } else { none }
+    if milestone is some(shown) { expect_right_hint(pool, labels[at], shown) }
+  }
+
+  expect seen.losing_move
+    == if winnable > 0 and unknown == 0 and lost > 0 {
+      some(SeenMove { number: winnable, name: played[winnable - 1] })
+    } else {
+      none
+    }
+}
+
+// Plays up to six moves from "a", through uploaded positions. Returns them and how giving up ends.
+fn random_attempt(edit rng: random.Rng, pool: Pool) -> (List<Text>, Text) {
+  var at = pool["a"], played = List<Text>()
+  for _ in 0..6 {
+    if at.is_win { break }
+    choices = at.moves.filter(move => pool.has(move.to))
+    move = rng.choice(choices) else break
+    played.push(move.name)
+    at = pool[move.to]
+  }
+
+  (played, if at.is_win { "won" } else if at.moves.is_empty() { "stuck" } else { "gave_up" })
+}
+
+test "after each upload, every hint and review is right for all that's been uploaded" (seed: Int) {
+  set_time_limit(120s)
+  var rng = random.new(seed)
+  (positions, decoys) = (random_positions(edit rng), random_positions(edit rng))
+  with_server(() => {
+    app = client_with_deal()
+    ann = add_player(app, "ann")
+
+    // Another deal has the same labels.
+    _ = app.put("/deals/other", `{"start":"a"}`)
+    expect app.post("/deals/other/positions", json.encode(Sent { positions: decoys })).status()
+      == 200
+
+    var pool = Pool(), attempts = List<List<Text>>()
+    for batch in positions.chunks(1 + rng.below(3)) {
+      // Some of what's sent has been sent before.
+      sent = Sent { positions: pool.values().filter(_ => rng.below(4) == 0) + batch }
+      expect app.post("/deals/daily/positions", json.encode(sent)).int_at("added") == batch.size
+      for position in batch { pool[position.label] = position }
+      if not pool.has("a") { continue }
+
+      (played, state) = random_attempt(edit rng, pool)
+      attempts.push(played)
+      expect play(ann, played.join(" "), give_up: true, number: attempts.size).text_at("state")
+        == state
+      for index, earlier in attempts {
+        expect_right_review(pool, earlier, json.decode_strict(review(ann, index + 1).body))
+      }
+
+      mentioned =
+        pool.keys() + pool.values().flat_map(position => position.moves.map(move => move.to))
+      for label in Set.of(mentioned) {
+        expect_right_hint(pool, label, json.decode_strict(hint(ann, label).body))
+      }
+    }
+  })
+}
+
 // ## Every route
 
 // The players share a deal, and each has an attempt of their own number.
