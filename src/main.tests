@@ -6,7 +6,7 @@ import sql
 import tasks
 import server/access_test { Customer }
 import server/db { Schema }
-import server/scenarios { Reply, TestClient, anonymous, as_user }
+import server/scenarios { Reply, TestClient, anonymous, as_user, main_host }
 import server/test_db
 import server/two_worlds
 
@@ -280,6 +280,45 @@ test "uploads that arrive together are all joined" {
 
     expect stored_outlooks()
       == "a winnable 2, b winnable 3, c winnable 1, d lost, d2 lost, e winnable 0"
+  })
+}
+
+// Starts a second copy of the server on the same database, and returns `client` set to call it.
+fn through_second_copy(client: TestClient) -> TestClient {
+  main_host().start_service("PORT=9090")
+  client.with_port(9090)
+}
+
+// Each copy has a queue of its own, so only the deal's lock keeps these apart.
+fn upload_to_both_copies(app: TestClient, graphs: [Str]) -> List<Reply> {
+  clients = [app, through_second_copy(app)]
+  simulate(only: [], () => tasks.map_index(2, i => upload(clients[i], graphs[i])))
+}
+
+test "uploads through two copies are joined, and what both have is added once" {
+  set_time_limit(120s)
+  with_server(() => {
+    replies = upload_to_both_copies(client_with_deal(), ["a b, b c d, e e", "b c d, c!, d e"])
+    expect replies.map(reply => reply.body).sorted() == [`{"added":2}`, `{"added":3}`]
+    expect stored_outlooks() == "a winnable 2, b winnable 1, c winnable 0, d lost, e lost"
+    expect column("select explored_count || ' ' || move_count from deal") == "5 5"
+  })
+}
+
+test "when uploads through two copies contradict each other, just one is kept" {
+  set_time_limit(120s)
+  with_server(() => {
+    app = client_with_deal()
+    _ = upload(app, "a b")
+    replies = upload_to_both_copies(app, ["b c, c!", "b d, d"])
+    expect replies.map(reply => reply.status()).sorted() == [200, 409]
+    expect replies.any(reply => reply.contains("position_differs"))
+    expect stored_outlooks()
+      == if replies[0].status() == 200 {
+        "a winnable 2, b winnable 1, c winnable 0"
+      } else {
+        "a lost, b lost, d lost"
+      }
   })
 }
 
