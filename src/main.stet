@@ -17,6 +17,19 @@ import ./attempts
 import ./uploads
 import ./deals
 
+// A lock ends with its transaction, so a LockedDeal mustn't be carried into another.
+claim before access.writable_positions(deal) inside db.transaction {
+  any access.lock_deal(_, _, _) returned locked { locked.id == deal.id }
+}
+
+claim before access.writable_moves(deal) inside db.transaction {
+  any access.lock_deal(_, _, _) returned locked { locked.id == deal.id }
+}
+
+claim before access.writable_outlooks(deal) inside db.transaction {
+  any access.lock_deal(_, _, _) returned locked { locked.id == deal.id }
+}
+
 fn add_routes(edit router: http.Router<Text>) {
   // Every write is safe to send again as it is, so none needs a key.
   router.ignore_idempotency_keys()

@@ -28,6 +28,17 @@ data LegalMove is Json { name: MoveName, to: Label }
 data Position is Json { label: Label, is_win: Bool, moves: List<LegalMove> }
 data Upload is Json { positions: List<Position> }
 
+// The order that moves are sent in doesn't matter, so they're kept in order of name.
+fn Position.in_order(self) -> Position {
+  claim result.label == @label and result.is_win == @is_win and is_permutation(result.moves, @moves)
+
+  Position { ..self, moves: @moves.sorted_by(move => move.name[..]) }
+}
+
+fn Position.repeats_a_name(self) -> Bool {
+  Set.of(@moves.map(move => move.name)).size < @moves.size
+}
+
 data Receipt is Json { added: Int }
 
 // Uploads to a deal wait their turn here as well as at its lock. A queue at the lock would hold all
@@ -66,10 +77,59 @@ fn use_quota(edit tx: Tx, deal: LockedDeal, added: [Position]) {
 // Returns the uploaded positions that aren't `known` yet, once each and with their moves in order
 // of name. Fails if one contradicts what's known, or an earlier one in the same upload.
 fn new_positions(uploaded: [Position], take known: Map<Text, Position>) -> List<Position> {
+  // Nothing that's accepted is dropped: it was known just as it's sent, or else it's added.
+  claim if succeeds {
+    every sent in uploaded {
+      (old known).get(sent.label) == some(sent.in_order()) or result.has(sent.in_order())
+    }
+  }
+
+  // Nothing is made up, and nothing that's known is replaced.
+  claim if succeeds {
+    every position in result {
+      not (old known).has(position.label) and any sent in uploaded { position == sent.in_order() }
+    }
+  }
+
+  claim if succeeds {
+    every at, position in result {
+      every earlier in result[..at] { earlier.label != position.label }
+    }
+  }
+
+  // An upload is refused only for a repeated name or a contradiction.
+  claim if fails {
+    any sent in uploaded {
+      sent.in_order().repeats_a_name()
+        or ((old known).get(sent.label) is some(first) and first != sent.in_order())
+        or any other in uploaded {
+          other.label == sent.label and other.in_order() != sent.in_order()
+        }
+    }
+  }
+
   var added = List<Position>()
   for index, sent in uploaded {
-    position = Position { ..sent, moves: sent.moves.sorted_by(move => move.name[..]) }
-    if Set.of(position.moves.map(move => move.name)).size < position.moves.size {
+    invariant every label, position in old known { known.get(label) == some(position) }
+    invariant every label, position in known {
+      (old known).has(label) or (added.has(position) and position.label == label)
+    }
+
+    invariant every position in added {
+      known.has(position.label) and not (old known).has(position.label)
+    }
+
+    invariant every position in added {
+      any done in uploaded { position == done.in_order() }
+    }
+
+    invariant every done in uploaded[..index] { known.get(done.label) == some(done.in_order()) }
+    invariant every at, position in added {
+      every earlier in added[..at] { earlier.label != position.label }
+    }
+
+    position = sent.in_order()
+    if position.repeats_a_name() {
       refusal = error.bad_request("has two moves of the same name", code: "repeated_move")
       fail error.with_field(refusal, "positions[{index}]")
     }
