@@ -83,12 +83,6 @@ pub fn changed_rows(affected: Positions, stored: Rows) -> Rows {
     prove every to in position.targets {
       outlook_of(row_after(stored, changed, to)) == findings[to].outlook
     }
-
-    prove every number, to in position.targets {
-      is_as_good(findings[id].outlook, findings[to].outlook, 1)
-    } by {
-      prove moves.has(Move { from: id, number, to })
-    }
   }
 
   changed

@@ -76,6 +76,8 @@ pub proof fn upload_keeps_deal_solved(
   prove every id, position in affected { is_right(id, position, stored, changed) }
   prove every id, _ in saved { after.has(id) }
   prove every id, position in after { is_right(id, position, saved, Rows()) } by {
+    // An affected position has just been solved. Any other has its old row, and so have all that
+    // its moves lead to.
     if affected.has(id) {
       prove identical(affected[id], position)
       prove is_right(id, position, stored, changed)
@@ -135,7 +137,6 @@ pub proof fn no_line_is_missed(
 
   if line.first() is some(number) {
     to = deal[start].targets[number]
-    prove is_as_good(outlook_of(rows.get(start)), outlook_of(rows.get(to)), 1)
     if deal.has(to) { no_line_is_missed(deal, rows, to, line[1..], end) }
   }
 }
@@ -146,6 +147,7 @@ pub proof fn stored_loss_is_hopeless(deal: Positions, rows: Rows, start: Positio
   require is_solved(deal, rows), rows.get(start)?.verdict is some(:lost)
   claim if end_of(deal, start, line) is some(end) { deal.has(end) and not is_win(deal, end) }
 
+  // Anything else at the end of the line would have made the start better than lost.
   if end_of(deal, start, line) is some(end) { no_line_is_missed(deal, rows, start, line, end) }
 }
 
@@ -174,6 +176,7 @@ pub proof fn order_is_ignored(deal: Positions, rows: Rows, at_once: Rows, id: Po
   require is_solved(deal, rows), identical(at_once, changed_rows(deal, Rows())), deal.has(id)
   claim rows[id].verdict == at_once[id].verdict and rows[id].steps == at_once[id].steps
 
+  // Both sets of rows solve the deal, so neither can miss a line that the other has recorded.
   prove is_solved(deal, at_once)
 
   is_no_worse(deal, rows, at_once, id)

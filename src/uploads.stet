@@ -124,9 +124,6 @@ fn new_positions(uploaded: [Position], take known: Map<Text, Position>) -> List<
     }
 
     invariant every done in uploaded[..index] { known.get(done.label) == some(done.in_order()) }
-    invariant every at, position in added {
-      every earlier in added[..at] { earlier.label != position.label }
-    }
 
     position = sent.in_order()
     if position.repeats_a_name() {
