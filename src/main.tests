@@ -208,6 +208,17 @@ test "a win is carried back through a loop, and a shorter one replaces it" {
   })
 }
 
+test "a verdict is carried back along every move that leads to it" {
+  with_server(() => {
+    app = client_with_deal()
+    _ = upload(app, List.filled_by(40, i => "p{i} q{i}, q{i} z").join(", "))
+    (last, verdict) = each(("z!", "winnable"), ("z", "lost"))
+    _ = upload(app, last)
+    expect column("select verdict || ' ' || count(*) from outlook group by verdict")
+      == "{verdict} 81"
+  })
+}
+
 test "a label means nothing in another deal" {
   with_server(() => {
     app = client_with_deal()
