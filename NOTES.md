@@ -10,9 +10,9 @@
 1. I'm never told that a position is lost unless everything that I could reach from it has been fully explored, and none of it is a win.
 2. If I'm told that a position is winnable, there's a recorded list of legal moves that takes me from it to a win.
 3. What anyone has explored counts for me. A win or a dead end is carried all the way back, through loops too, whatever order the uploads came in.
-4. I'm told nothing about a deal's outcome until I've finished an attempt at it or given up.
-5. Only a trusted game client can add to what's known, and nothing that's been uploaded is changed or lost.
-6. Nobody else sees or changes my attempts.
+4. I'm told nothing about a deal's outcome until I've finished an attempt at it or given up, not even by a refusal.
+5. Only a trusted game client can add to what's known, and nothing that's been uploaded is changed or lost. A position gets all of its moves at once.
+6. Nobody else sees or changes my attempts, and one that has ended is final.
 
 ## Other rules
 - Labels and names are compared byte for byte, and can't hold a NUL. A label means nothing outside its deal.
@@ -20,7 +20,7 @@
 - `is_win` and `moves` have to be sent, so that a position is never taken for a dead end by mistake.
 - A position may be uploaded before any move is known to lead to it.
 - A win may list moves, but an attempt can't go on past one. The next move is refused as `illegal_move`, just as at a dead end.
-- Saving an attempt replaces its moves, so an undo is a shorter list. Once it has ended, it can't be changed.
+- Saving an attempt replaces its moves, so an undo is a shorter list.
 - To give up without playing, save an attempt with no moves and `give_up`.
 - Giving up at a win, or with no legal move, counts as `won` or `stuck`.
 - Verdicts aren't shown to game clients or the operator. A client can issue its own players' tokens, so it's trusted not to peek.

@@ -71,19 +71,32 @@ A label has up to 512 bytes, and any name up to 100. An upload has up to 4 MiB, 
 Uploads to one deal take turns, and each solves again only the positions that can reach it. A game of 100 positions takes about 0.1 s. In the worst case, where a full deal is one great loop, an upload takes about 15 s, or 50 s if it changes every verdict.
 
 ## What's proved, and what isn't
-**Proved,** for any graph that the solver is given (src/solver_claims.stet):
-- No line of play from a position that it calls lost meets a win or an unexplored position.
-- From one that it calls winnable, the best moves are legal, and reach a win in the stated number of moves. From an unknown one, they reach an unexplored position.
+No proof sees what a SQL statement does, so each of these starts from the rows that were read, and ends with the values to save or send.
+
+**Proved of a whole deal,** after any number of uploads (src/affected_claims.stet, which builds on src/solver_claims.stet):
+- No line of play from a position that's saved as lost meets a win or an unexplored position.
+- From one that's saved as winnable, the recorded moves are legal, and reach a win in the stated number of moves. From an unknown one, they reach an unexplored position.
 - No win that can be reached is missed, and no way to one is shorter.
+- An upload solves only the part of the deal that can change. That gives each position the verdict and the number of moves that solving the whole deal at once would, whatever order the uploads came in.
 
-An upload gives the solver only the part of the deal that can change, with the stored verdicts around it. Choosing that part, loading it and saving the answer are only tested, as is that the solver finishes.
+These take on trust that the SQL saves the new positions, loads all that can reach one with the verdicts around them, and saves the answer, with no other upload in between. That's only tested. So are the query that follows the recorded moves for a hint, and that the solver finishes.
 
-**Also proved,** given the rows that were read, whose queries are only tested:
-- A review picks the attempt's last winnable position, and blames a move exactly when one goes from a winnable position to a lost one.
-- An attempt ends if the player gives up, wins or has no legal move, and only then.
+**Also proved:**
+- An upload's new positions are passed on to be saved, once each and as they were sent. One that contradicts what's known, or the same upload, is refused, and that check refuses nothing else but a repeated move name. Spotting a repeated name, and the quotas, are only tested.
+- Positions, moves and verdicts are opened for writing only in a transaction that has asked for the deal's lock. That the lock keeps two copies of the server apart is tested.
+- A review picks the attempt's last winnable, first unknown and first lost positions, and blames a move exactly when one goes from a winnable position to a lost one. Putting those in the reply is only tested.
+- An attempt is `won` at a win, `stuck` at any other position with no legal move, and otherwise `gave_up` or `playing`, as the player asked.
+- Until an attempt ends, a win looks just like a dead end: the check of its moves gives the same state, or the same refusal word for word.
 
-**Checked by the database at every commit:** a position is saved as lost only if it's explored, isn't a win, and all of its moves lead to lost positions. One is saved as winnable only if it's a win, or its recorded move leads nearer to one. Neither verdict is taken back, and no move is changed or removed.
+**Checked by the database at every commit:**
+- A position is saved as lost only if it's explored, isn't a win, and all of its moves lead to lost positions. One is saved as winnable only if it's a win, or its recorded move leads nearer to one. Neither verdict is taken back.
+- A position is explored once, and gets its moves in that transaction. None is added, changed or removed later.
+- An attempt that has ended is never changed, and none is removed.
 
 **Checked by the compiler:** a player's route can read verdicts only after the check that opens hints, and only a game client's can add positions. That those checks let in the right callers is tested.
 
-**Only tested:** that stored verdicts match a plain forward search after each upload, that uploads survive races and crashes, that players are kept apart, and what the replies say. test/solitaire.py has 160 players explore a small Klondike through two copies of the server, and checks their reviews against the game's rules. test/largest.py and slow/full_deal.py try the limits.
+**Only tested:**
+- After each upload of a random deal, every hint and review agrees with a plain forward search, and each list of moves is played through to its end.
+- A player whose hints are closed gets the same bytes from every route, whether a position is a win or a dead end. Timing isn't compared. They can still learn which moves are legal, and which positions have been uploaded.
+- Uploads survive crashes and races, through one copy of the server or two, and players are kept apart.
+- test/solitaire.py has 160 players explore a small Klondike through two copies of the server, and checks their reviews against the game's rules. test/largest.py and slow/full_deal.py try the limits.
