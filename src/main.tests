@@ -861,6 +861,64 @@ test "after each upload, every hint and review is right for all that's been uplo
   })
 }
 
+// ## Beside slow uploads
+
+// For 20 s, any upload is held up just before it saves its outlooks, as it would be by a large
+// deal.
+fn hold_up_uploads() {
+  with db.Pool = db.new_pool(), db.Db = test_db.of_scene() {
+    db.bulk_transaction(tx => {
+      _ = tx.execute_and_count("lock table outlook in exclusive mode")
+      _ = tasks.sleep(20s)
+    })
+  }
+}
+
+// Calls `meanwhile` once `uploads` have begun, and long before any of them can end.
+fn beside_slow_uploads(uploads: concurrent fn() -> List<Reply>, meanwhile: fn()) -> List<Reply> {
+  (_, _, replies) = tasks.all(
+    () => {
+      _ = tasks.sleep(2s)
+      meanwhile()
+    },
+    hold_up_uploads,
+    () => {
+      _ = tasks.sleep(1s)
+      uploads()
+    },
+  )
+
+  replies
+}
+
+test "a deal can be announced again during an upload to it" {
+  with_server(() => {
+    app = client_with_deal()
+    replies = beside_slow_uploads(
+      () => [upload(app, "a b")],
+      () => {
+        expect app.with_timeout(1s).put("/deals/daily", `{"start":"a"}`).end is :status(200)
+      },
+    )
+
+    expect replies[0].body == `{"added":1}`
+  })
+}
+
+test "a player gets a hint while many deals are being uploaded to" {
+  with_server(() => {
+    (ann, app) = player_of("a")
+    _ = play(ann, "")
+    for i in 0..20 { _ = app.put("/deals/old{i}", `{"start":"a"}`) }
+    replies = beside_slow_uploads(
+      () => tasks.map_index(20, i => upload(app, "a", deal: "old{i}")),
+      () => { expect hint(ann.with_timeout(1s), "a").end is :status(200) },
+    )
+
+    expect replies.all(reply => reply.body == `{"added":1}`)
+  })
+}
+
 // ## Every route
 
 // The players share a deal, and each has an attempt of their own number.
