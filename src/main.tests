@@ -919,6 +919,43 @@ test "a player gets a hint while many deals are being uploaded to" {
   })
 }
 
+type UploadCount = Int where 1 <= it <= 30
+
+// The calls are about "daily", which the first upload has half written.
+test "however many uploads are under way, to however many deals, no other route waits for them" (
+  upload_count: UploadCount,
+  deal_count: UploadCount,
+) {
+  set_time_limit(120s)
+  with_server(() => {
+    (ann, app) = player_of("a b")
+    _ = play(ann, "", give_up: true)
+    deals = List.filled_by(deal_count, i => if i == 0 { "daily" } else { "old{i}" })
+    for deal in deals { _ = app.put("/deals/{deal}", `{"start":"a"}`) }
+    replies = beside_slow_uploads(
+      () => tasks.map_index(upload_count, i => upload(app, "b{i} a", deal: deals[i % deal_count])),
+      () => {
+        for (caller, method, path, body, status) in [
+          (operator(), "POST", "/clients/rival/token", "", 201),
+          (app, "POST", "/players/bo/token", "", 201),
+          (app, "PUT", "/deals/daily", `{"start":"a"}`, 200),
+          (app, "PUT", "/deals/daily", `{"start":"b"}`, 409),
+          (app, "PUT", "/deals/tomorrow", `{"start":"a"}`, 200),
+          (ann, "GET", "/deals/daily", "", 200),
+          (ann, "PUT", "/deals/daily/attempts/2", `{"moves":[]}`, 200),
+          (ann, "GET", "/deals/daily/attempts/2", "", 200),
+          (ann, "GET", "/deals/daily/attempts/1/review", "", 200),
+          (ann, "GET", "/deals/daily/hint", "", 200),
+        ] {
+          expect caller.with_timeout(1s).call(method, path, body).end == :status(status)
+        }
+      },
+    )
+
+    expect replies.all(reply => reply.body == `{"added":1}`)
+  })
+}
+
 // ## Every route
 
 // The players share a deal, and each has an attempt of their own number.
