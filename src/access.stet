@@ -93,9 +93,12 @@ Deals is tables.Shared {
 
 pub fn deals(_: GameClient) -> sql.Writable<Deals, sql.Everyone> { Deals.rows() }
 
-pub fn find_deal(edit tx: Tx, name: Str) -> Deal {
+pub fn deal_named(edit tx: Tx, name: Str) -> Deal? {
   tx.one<Deal>("select id, name, start from {Deals.rows()} where name = {name}")
-    else fail error.new(404, "There's no such deal.", code: "no_such_deal")
+}
+
+pub fn find_deal(edit tx: Tx, name: Str) -> Deal {
+  deal_named(edit tx, name) else fail error.new(404, "There's no such deal.", code: "no_such_deal")
 }
 
 // A deal that no other transaction can add to until this one ends.

@@ -19,10 +19,14 @@ fn view_of(deal: Deal) -> DealView { DealView { name: deal.name, start: deal.sta
 
 // Every client announces the daily deal, so only one that disagrees about it is refused.
 fn add_deal(client: GameClient, edit tx: Tx, deal: Name, new: NewDeal) -> DealView {
-  tx.execute("""
-    insert into {access.deals(client)} (name, start) values ({deal}, {new.start})
-    on conflict (name) do nothing
-    """)
+  // An upload writes its deal's row, and even `do nothing` would wait for that to commit.
+  if access.deal_named(edit tx, deal) is none {
+    tx.execute("""
+      insert into {access.deals(client)} (name, start) values ({deal}, {new.start})
+      on conflict (name) do nothing
+      """)
+  }
+
   stored = access.find_deal(edit tx, deal)
   if stored.start != new.start {
     fail error.conflict("That deal starts from another position.", code: "start_differs")

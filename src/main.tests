@@ -81,6 +81,17 @@ test "clients share a deal, unless they disagree about where it starts" {
   })
 }
 
+test "when clients announce a new deal at once, they're all told of the same start" {
+  with_server(() => {
+    app = add_client("app")
+    bodies = [`{"start":"a"}`, `{"start":"b"}`, `{"start":"a"}`]
+    replies = simulate(only: [], () => tasks.map_index(3, i => app.put("/deals/daily", bodies[i])))
+    kept = app.get("/deals/daily").text_at("start")
+    expect replies.map(reply => reply.status())
+      == if kept == "a" { [200, 409, 200] } else { [409, 200, 409] }
+  })
+}
+
 // ## Uploads
 
 // Returns a client that has announced the deal "daily", which starts at "a".
