@@ -13,6 +13,7 @@
 4. I'm told nothing about a deal's outcome until I've finished an attempt at it or given up, not even by a refusal.
 5. Only a trusted game client can add to what's known, and nothing that's been uploaded is changed or lost. A position gets all of its moves at once.
 6. Nobody else sees or changes my attempts, and one that has ended is final.
+7. However slow or many the uploads are, nothing but another upload waits for them.
 
 ## Other rules
 - Labels and names are compared byte for byte, and can't hold a NUL. A label means nothing outside its deal.

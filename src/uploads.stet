@@ -41,14 +41,23 @@ fn Position.repeats_a_name(self) -> Bool {
 
 data Receipt is Json { added: Int }
 
-// Uploads to a deal wait their turn here as well as at its lock. A queue at the lock would hold all
-// of the database's connections, and leave none for players.
+// An upload holds one of the database's 16 connections until it ends. The rest are kept for
+// players.
+const max_uploads_at_once = 8
+
+// An upload waits here, where it holds no connection, and not at its deal's lock. It waits for its
+// deal first, so that a busy deal takes only one of the places that all deals share.
 fn upload(client: GameClient, deal: Name, body: Upload) -> Receipt {
-  slots.run_when_free("upload to {deal}", () => 1, 2m, () => {
+  in_turn("upload to {deal}", 1, () => in_turn("uploads", max_uploads_at_once, () => {
     db.transaction(
       tx => add_positions(edit tx, access.lock_deal(edit tx, client, deal), body.positions)
     )
-  }) else fail error.new(429, "That deal has too many uploads waiting.", code: "busy")
+  }))
+}
+
+fn in_turn(queue: Str, places: Int, work: fn() -> Receipt fails error.Error) -> Receipt {
+  slots.run_when_free(queue, () => places, 2m, work)
+    else fail error.new(429, "Too many uploads are waiting.", code: "busy")
 }
 
 fn add_positions(edit tx: Tx, deal: LockedDeal, uploaded: [Position]) -> Receipt {
