@@ -38,6 +38,12 @@ with running() as server:
         assert review["losing_move"] == {"number": MOVES, "name": moves[-1]}
         assert server.call(player, "GET", "/deals/long/hint")["winning_moves"] == moves[:-1] + ["win"]
 
+    # The longest attempt again, round and round a position that has many moves.
+    server.call(client, "PUT", "/deals/round", {"start": "a"})
+    server.upload(client, "round", [position("a", {name(i): "a" for i in range(1_000)})])
+    with timed("the longest attempt through a loop"):
+        assert server.call(player, "PUT", "/deals/round/attempts/1", {"moves": [name(0)] * MOVES})["state"] == "playing"
+
     # Bodies just under 4 MiB, with as many positions as fit, and then as many moves.
     server.call(client, "PUT", "/deals/wide", {"start": "hub"})
     dead_ends = [position(f"{i:x}", {}) for i in range(96_000)]
