@@ -75,7 +75,9 @@ fn save_attempt(
 // A position that an attempt passes through.
 data Stop is Row { id: PositionId, kind: Kind, has_moves: Bool }
 
-// Returns the start and the position after each move, for as long as those are known.
+// Returns the start and the position after each move, for as long as those are known. Each move is
+// one lookup in `move_by_name`. Its name comes from jsonb, since Postgres finds an item of a text[]
+// by counting from the first.
 fn follow(edit tx: Tx, deal: Deal, played: [MoveName]) -> List<Stop> {
   (positions, moves) = (access.positions(), access.moves())
   tx.all<Stop>("""
@@ -84,11 +86,12 @@ fn follow(edit tx: Tx, deal: Deal, played: [MoveName]) -> List<Stop> {
       union all
       select w.played + 1, (
         select m.to_id from {moves} m
-        where m.from_id = w.id and m.name = ({played}::text[])[w.played + 1])
+        where m.from_id::text || ' ' || m.name
+          = w.id::text || ' ' || ((select to_jsonb({played}::text[])) ->> w.played))
       from walk w where w.id is not null and w.played < {played.size})
     select w.id,
       (select p.kind from {positions} p where p.id = w.id) as kind,
-      (select m.number from {moves} m where m.from_id = w.id limit 1) is not null as has_moves
+      (select true from {moves} m where m.from_id = w.id and m.number = 0) is not null as has_moves
     from walk w where w.id is not null order by w.played
     """)
 }

@@ -166,5 +166,14 @@ pub Migrations is db.Schema {
           for each statement execute function move_comes_with_its_position()
         """,
     ),
+    // With two columns, Postgres might use the primary key instead, and go through all of a
+    // position's moves to find one.
+    db.step(
+      "index_move_by_name",
+      """
+        create unique index concurrently if not exists move_by_name
+          on move ((from_id::text || ' ' || name))
+        """,
+    ),
   ]
 }
