@@ -75,11 +75,17 @@ fn save_attempt(
 // A position that an attempt passes through.
 data Stop is Row { id: PositionId, kind: Kind, has_moves: Bool }
 
+// Nothing is read beyond a win, just as there's nothing beyond a dead end. Otherwise the time that
+// it took would tell them apart.
+type Walk = List<Stop> where it.is_empty() or it[..it.size - 1].all(stop => stop.kind is not :win)
+
 // Returns the start and the position after each move, for as long as those are known. Each move is
 // one lookup in `move_by_name`. Its name comes from jsonb, since Postgres finds an item of a text[]
 // by counting from the first.
-fn follow(edit tx: Tx, deal: Deal, played: [MoveName]) -> List<Stop> {
+fn follow(edit tx: Tx, deal: Deal, played: [MoveName]) -> Walk {
   (positions, moves) = (access.positions(), access.moves())
+
+  // allow(slow-guard): only a check can tell what the statement read, and it's one pass over that.
   tx.all<Stop>("""
     with recursive walk (played, id) as (
       select 0, p.id from {positions} p where p.deal_id = {deal.id} and p.label = {deal.start}
