@@ -87,18 +87,20 @@ fn follow(edit tx: Tx, deal: Deal, played: [MoveName]) -> Walk {
 
   // allow(slow-guard): only a check can tell what the statement read, and it's one pass over that.
   tx.all<Stop>("""
-    with recursive walk (played, id) as (
-      select 0, p.id from {positions} p where p.deal_id = {deal.id} and p.label = {deal.start}
+    with recursive walk (played, id, kind) as (
+      select 0, p.id, p.kind from {positions} p
+      where p.deal_id = {deal.id} and p.label = {deal.start}
       union all
-      select w.played + 1, (
-        select m.to_id from {moves} m
+      select w.played + 1, next.id, next.kind from walk w, lateral (
+        select m.to_id as id, (select p.kind from {positions} p where p.id = m.to_id) as kind
+        from {moves} m
         where m.from_id::text || ' ' || m.name
-          = w.id::text || ' ' || ((select to_jsonb({played}::text[])) ->> w.played))
-      from walk w where w.id is not null and w.played < {played.size})
-    select w.id,
-      (select p.kind from {positions} p where p.id = w.id) as kind,
+          = w.id::text || ' ' || ((select to_jsonb({played}::text[])) ->> w.played)
+        offset 0) next
+      where w.kind = 'explored' and w.played < {played.size})
+    select w.id, w.kind,
       (select true from {moves} m where m.from_id = w.id and m.number = 0) is not null as has_moves
-    from walk w where w.id is not null order by w.played
+    from walk w order by w.played
     """)
 }
 
