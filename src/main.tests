@@ -967,6 +967,19 @@ test "however many uploads are under way, to however many deals, no other route 
   })
 }
 
+test "an upload that's waiting its turn is refused if its token is replaced" {
+  with_server(() => {
+    app = client_with_deal()
+    replies = beside_slow_uploads(
+      () => tasks.map_index(2, i => upload(app, ["a", "b"][i])),
+      () => { _ = add_client("app") },
+    )
+
+    expect replies.map(reply => reply.status()).sorted() == [200, 401]
+    expect column("select count(*) from position") == "1"
+  })
+}
+
 // ## Every route
 
 // The players share a deal, and each has an attempt of their own number.
