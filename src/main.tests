@@ -980,6 +980,61 @@ test "an upload that's waiting its turn is refused if its token is replaced" {
   })
 }
 
+// Where a call can be kept waiting by the uploads that came before it.
+type Wait = deals_queue | shared_queue | deals_lock | connection
+
+test "wherever a call waits, a token that's replaced meanwhile changes nothing" {
+  set_time_limit(120s)
+  sent = `{"positions":[{"label":"late","is_win":true,"moves":[]}]}`
+  (wait_at, who, method, path, body) = each(
+    (Wait.deals_queue, "app", "POST", "/deals/old0/positions", sent),
+    (Wait.shared_queue, "app", "POST", "/deals/daily/positions", sent),
+    (Wait.deals_lock, "app", "POST", "/deals/old0/positions", sent),
+    (Wait.connection, "app", "POST", "/deals/daily/positions", sent),
+    (Wait.connection, "app", "PUT", "/deals/late", `{"start":"a"}`),
+    (Wait.connection, "app", "POST", "/players/late/token", ""),
+    (Wait.connection, "ann", "PUT", "/deals/daily/attempts/1", `{"moves":[]}`),
+  )
+
+  // Of three connections, transactions get one.
+  pool = if wait_at is :connection { "SQL_POOL=3" } else { "SQL_POOL=16" }
+  test_db.run(main, database.Migrations.steps, settings: [pool], () => {
+    (ann, app) = player_of("a")
+    (rival, ahead) = (add_client("rival"), if wait_at is :shared_queue { 8 } else { 1 })
+    for i in 0..ahead { _ = rival.put("/deals/old{i}", `{"start":"a"}`) }
+    caller = if who == "ann" {
+      ann
+    } else if wait_at is :deals_lock {
+      through_second_copy(app)
+    } else {
+      app
+    }
+
+    _ = beside_slow_uploads(
+      () => tasks.map_index(ahead, i => upload(rival, "a", deal: "old{i}")),
+      () => {
+        (reply, _) = tasks.all(() => caller.call(method, path, body), replace_tokens_soon)
+        expect reply.status() == 401
+      },
+    )
+
+    expect column("""
+      select label from position where label = 'late' union all select name from deal where name = 'late'
+      union all select name from player where name = 'late' union all select state from attempt
+      """)
+      == ""
+  })
+}
+
+// The server may have no connection to spare, so this doesn't go through it.
+fn replace_tokens_soon() {
+  _ = tasks.sleep(1s)
+  with db.Pool = db.new_pool(), db.Db = test_db.of_scene() {
+    _ = db.execute("update client set token_hash = 'replaced' where name = 'app'")
+    _ = db.execute("update player set token_hash = 'replaced' where name = 'ann'")
+  }
+}
+
 // ## Every route
 
 // The players share a deal, and each has an attempt of their own number.
