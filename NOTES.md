@@ -26,4 +26,5 @@
 - Giving up at a win, or with no legal move, counts as `won` or `stuck`.
 - Verdicts aren't shown to game clients or the operator. A client can issue its own players' tokens, so it's trusted not to peek.
 - Two clients' players are different people, even under the same name. Replacing a client's token leaves its players' tokens and its uploads as they are.
+- A replaced token gets 401, even on a call that was already waiting its turn. Only a call whose turn had come goes on to its end.
 - Nothing is ever deleted.

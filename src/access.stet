@@ -8,36 +8,58 @@ import server/auth
 import server/db { Tx }
 import server/http { SignedIn, Staff }
 import server/tables
-import server/verbs { NoDatabase }
+import server/verbs
 
 // ## Callers
 
 // The library knows a role by its number, and takes the highest for staff.
 pub type Role = player | client | operator
 
-pub type Operator = Staff<Text>
+pub type Operator = Staff<Identity>
 
-// A game that's trusted to tell the truth about the rules.
-pub check GameClient { pub id: Int }
+// Who signed in. A client or a player is known by their id, and the token that they came with.
+pub type Identity = operator | client(Token) | player(Token)
+pub data Token { owner_id: Int, hash: [u8; 32] }
 
-pub GameClient is verbs.Caller<Text> {
-  checks = ["client"]
-  fn admit(take by: SignedIn<Text>, _given: (), edit _tx: NoDatabase) -> GameClient {
-    if by.role != Int(Role.client) { fail error.forbidden() }
-    id = by.id.trim_prefix(client_prefix).to_int() else panic("sign_in gave this id")
-    GameClient { id }
+// A player's is the id that their attempts are saved under.
+fn account_id(identity: Identity) -> Text {
+  match identity {
+    :operator => "operator"
+    :client(token) => "client:{token.owner_id}"
+    :player(token) => "{token.owner_id}"
   }
 }
 
-// Keeps a client's id apart from the player's that has the same number.
-const client_prefix: Str = "client:"
+// A game that's trusted to tell the truth about the rules.
+pub check GameClient { pub id: Int, token_hash: [u8; 32] }
+
+pub GameClient is verbs.Caller<Identity> {
+  checks = ["client"]
+  fn admit(take by: SignedIn<Identity>, _given: (), edit tx: Tx) -> GameClient {
+    :client(token) = by.id else fail error.forbidden()
+    client = GameClient { id: token.owner_id, token_hash: token.hash }
+    client.check_token(edit tx)
+    client
+  }
+}
+
+// A token can be replaced while its call waits for a connection or a lock, so it's checked again
+// after each of those.
+fn GameClient.check_token(self, edit tx: Tx) {
+  _ = tx.one<Int>("select id from {Clients.rows()} where token_hash = {@token_hash}")
+    else fail replaced()
+}
+
+fn replaced() -> error.Error { error.new(401, "That token has been replaced.") }
 
 pub check Player { owner: auth.Owner }
 
-pub Player is verbs.Caller<Text> {
+pub Player is verbs.Caller<Identity> {
   checks = ["player"]
-  fn admit(take by: SignedIn<Text>, _given: (), edit _tx: NoDatabase) -> Player {
-    if by.role != Int(Role.player) { fail error.forbidden() }
+  fn admit(take by: SignedIn<Identity>, _given: (), edit tx: Tx) -> Player {
+    :player(token) = by.id else fail error.forbidden()
+    _ = tx.one<Int>("select id from {Players.rows()} where token_hash = {token.hash}")
+      else fail replaced()
     Player { owner: by.owner() }
   }
 }
@@ -45,21 +67,29 @@ pub Player is verbs.Caller<Text> {
 data TokenOwner is Row { id: Int }
 
 // The operator's token is a setting. Every other is stored, as its hash.
-pub fn sign_in(request: http.SignInRequest, admin_token: keys.Key) -> auth.SignIn<Text> {
+pub fn sign_in(request: http.SignInRequest, admin_token: keys.Key) -> auth.SignIn<Identity> {
   proof = auth.verify_key("ADMIN_TOKEN", request.bearer(), admin_token) catch e {
     return auth.key_unavailable(e)
   }
 
-  if proof is not none { return auth.by_proof(proof, Int(Role.operator)) }
+  if proof is not none {
+    return auth.by_proof_lookup_with_id(
+      proof,
+      _ => :found(Identity.operator, Int(Role.operator)),
+      account_id,
+    )
+  }
 
-  auth.by_hash(request.bearer(), hash => {
-    if Players.whole().find_by_token<TokenOwner>("token_hash", hash) is some(player) {
-      return :found("{player.id}", Int(Role.player))
-    }
+  auth.by_hash_with_id(request.bearer(), find_by_token, account_id)
+}
 
-    client = Clients.whole().find_by_token<TokenOwner>("token_hash", hash) else return :unknown
-    :found("{client_prefix}{client.id}", Int(Role.client))
-  })
+fn find_by_token(take hash: [u8; 32]) -> auth.LookupResult<Identity> {
+  if Players.whole().find_by_token<TokenOwner>("token_hash", hash) is some(player) {
+    return :found(:player(Token { owner_id: player.id, hash }), Int(Role.player))
+  }
+
+  client = Clients.whole().find_by_token<TokenOwner>("token_hash", hash) else return :unknown
+  :found(:client(Token { owner_id: client.id, hash }), Int(Role.client))
 }
 
 // ## Accounts
@@ -106,7 +136,9 @@ pub check LockedDeal { pub id: Int }
 
 pub fn lock_deal(edit tx: Tx, client: GameClient, name: Str) -> LockedDeal {
   deal = find_deal(edit tx, name)
-  LockedDeal { id: error.found(tx.find_for_update<Deal>(deals(client), deal.id)).id }
+  locked = error.found(tx.find_for_update<Deal>(deals(client), deal.id))
+  client.check_token(edit tx)
+  LockedDeal { id: locked.id }
 }
 
 pub fn locked_row(deal: LockedDeal) -> sql.Writable<Deals, sql.Everyone> {

@@ -3,11 +3,11 @@ import server/auth
 import server/db { Tx }
 import server/http
 import server/verbs { Verbs }
-import ./access { GameClient, Operator }
+import ./access { Identity, GameClient, Operator }
 import ./names { Name }
 
 // Asking for a token adds the account if it's new, and otherwise ends its last token.
-pub fn add_routes(edit router: http.Router<Text>) {
+pub fn add_routes(edit router: http.Router<Identity>) {
   router.change("POST /clients/:name/token", issue_client_token)
   router.change("POST /players/:name/token", issue_player_token)
 }

@@ -5,12 +5,12 @@ import sql { Row }
 import server/db { Tx }
 import server/http
 import server/verbs { Verbs }
-import ./access { Deal, Player }
+import ./access { Identity, Deal, Player }
 import ./database { Kind, State }
 import ./names { MoveName, Name }
 import ./solver { PositionId }
 
-pub fn add_routes(edit router: http.Router<Text>) {
+pub fn add_routes(edit router: http.Router<Identity>) {
   router.query("GET /deals/:deal/attempts/:number", show_attempt)
   router.with(http.Options { max_body: 2 << 20 }, group => {
     group.change("PUT /deals/:deal/attempts/:number", save_attempt)

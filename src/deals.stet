@@ -4,10 +4,10 @@ import json { Json }
 import server/db { Tx }
 import server/http { SignedIn }
 import server/verbs { Verbs }
-import ./access { Deal, GameClient }
+import ./access { Identity, Deal, GameClient }
 import ./names { Label, Name }
 
-pub fn add_routes(edit router: http.Router<Text>) {
+pub fn add_routes(edit router: http.Router<Identity>) {
   router.change("PUT /deals/:deal", add_deal)
   router.query("GET /deals/:deal", show_deal)
 }
@@ -35,6 +35,6 @@ fn add_deal(client: GameClient, edit tx: Tx, deal: Name, new: NewDeal) -> DealVi
   view_of(stored)
 }
 
-fn show_deal(_: SignedIn<Text>, edit tx: Tx, deal: Name) -> DealView {
+fn show_deal(_: SignedIn<Identity>, edit tx: Tx, deal: Name) -> DealView {
   view_of(access.find_deal(edit tx, deal))
 }

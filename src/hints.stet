@@ -6,14 +6,14 @@ import sql { Row }
 import server/db { Tx }
 import server/http
 import server/verbs { Verbs }
-import ./access { HintsOpen, Player }
+import ./access { Identity, HintsOpen, Player }
 import ./attempts { AttemptNumber }
 import ./database { Verdict }
 import ./names { Label, Name }
 import ./solver { PositionId }
 import ./turning
 
-pub fn add_routes(edit router: http.Router<Text>) {
+pub fn add_routes(edit router: http.Router<Identity>) {
   router.query("GET /deals/:deal/hint", show_hint)
   router.query("GET /deals/:deal/attempts/:number/review", show_review)
 }

@@ -9,7 +9,7 @@ import system
 import server/config
 import server/db { Db }
 import server/http
-import ./access { Role }
+import ./access { Identity, Role }
 import ./accounts
 import ./database
 import ./hints
@@ -30,7 +30,7 @@ claim before access.writable_outlooks(deal) inside db.transaction {
   any access.lock_deal(_, _, _) returned locked { locked.id == deal.id }
 }
 
-fn add_routes(edit router: http.Router<Text>) {
+fn add_routes(edit router: http.Router<Identity>) {
   // Every write is safe to send again as it is, so none needs a key.
   router.ignore_idempotency_keys()
   accounts.add_routes(edit router)

@@ -6,7 +6,7 @@ import server/db { Tx }
 import server/http
 import server/slots
 import server/verbs { Verbs }
-import ./access { GameClient, LockedDeal }
+import ./access { Identity, GameClient, LockedDeal }
 import ./database { Kind }
 import ./names { Label, MoveName, Name }
 import ./outlooks
@@ -17,7 +17,7 @@ import ./solver { PositionId }
 const max_explored = 500_000
 const max_moves = 2_500_000
 
-pub fn add_routes(edit router: http.Router<Text>) {
+pub fn add_routes(edit router: http.Router<Identity>) {
   limits = http.Options { max_body: 4 << 20, memory: 2 << 30, cpu: 30s, time_limit: 5m }
   router.with(limits, group => group.write("POST /deals/:deal/positions", upload))
 }
