@@ -6,6 +6,8 @@ It takes a few minutes. Run it with the built program in PROGRAM and an empty da
 import pathlib
 import random
 import sys
+import time
+from concurrent.futures import ThreadPoolExecutor
 
 sys.dont_write_bytecode = True
 sys.path.insert(0, str(pathlib.Path(__file__).parent.parent / "test"))
@@ -32,8 +34,12 @@ with running() as server:
         with timed(f"from position {start}"):
             server.upload(client, "full", [link(i) for i in range(start, min(start + 10_000, LAST))])
 
-    with timed("the win"):
-        server.upload(client, "full", [position(str(LAST), {}, is_win=True)])
+    with timed("the win"), ThreadPoolExecutor(1) as pool:
+        win = pool.submit(server.upload, client, "full", [position(str(LAST), {}, is_win=True)])
+        while not win.done():
+            assert server.is_ready(), "the upload has held up its core for over a second"
+            time.sleep(0.1)
+        assert win.result() == {"added": 1}
 
     assert server.upload(client, "full", [position("0a", {})], status=409)["code"] == "deal_full"
     server.call(player, "PUT", "/deals/full/attempts/1", {"moves": [], "give_up": True})

@@ -26,6 +26,12 @@ class Server:
         assert reply.status == status, f"{method} {path}: {reply.status} {text[:300]}"
         return json.loads(text)
 
+    def is_ready(self):
+        try:
+            return urllib.request.urlopen(self.url + "/healthz").status == 200
+        except urllib.error.HTTPError:
+            return False
+
     def add_client(self, name):
         return self.call(ADMIN_TOKEN, "POST", f"/clients/{name}/token", status=201)["token"]
 
