@@ -68,7 +68,7 @@ An error is `{"error": "…"}`, and these have a `code` too:
 ## Limits
 A label has up to 512 bytes, and any name up to 100. An upload has up to 4 MiB, and a deal up to 500,000 explored positions and 2,500,000 moves. A player has attempts 1 to 1,000 at each deal, each of up to 10,000 moves and 2 MiB.
 
-Uploads to one deal take turns, and a copy of the server works on up to 8 deals at once. That leaves half of its 16 connections to the database for other calls, so don't lower `SQL_POOL`. An upload that waits 2 minutes for either turn gets `busy`.
+Uploads to one deal take turns, and one that waits 2 minutes for that gets `busy`. All uploads together use at most half of a copy's connections to the database (`SQL_POOL`, 16), so it works on 7 deals at once.
 
 An upload solves again only the positions that can reach it. A game of 100 positions takes about 0.1 s. In the worst case, where a full deal is one great loop, an upload takes about 15 s, or 50 s if it changes every verdict.
 

@@ -18,15 +18,15 @@ import ./uploads
 import ./deals
 
 // A lock ends with its transaction, so a LockedDeal mustn't be carried into another.
-claim before access.writable_positions(deal) inside db.transaction {
+claim before access.writable_positions(deal) inside db.bulk_transaction {
   any access.lock_deal(_, _, _) returned locked { locked.id == deal.id }
 }
 
-claim before access.writable_moves(deal) inside db.transaction {
+claim before access.writable_moves(deal) inside db.bulk_transaction {
   any access.lock_deal(_, _, _) returned locked { locked.id == deal.id }
 }
 
-claim before access.writable_outlooks(deal) inside db.transaction {
+claim before access.writable_outlooks(deal) inside db.bulk_transaction {
   any access.lock_deal(_, _, _) returned locked { locked.id == deal.id }
 }
 
@@ -59,7 +59,6 @@ fn main() {
   // Everyone uploads to the same daily deal, so serializable transactions would keep conflicting.
   // They wait their turn at `access.lock_deal` instead.
   var opened = db.open_from_settings(db.all_read_committed())
-  opened.idle_transaction_timeout = 30s  // A transaction is idle while its deal is being solved.
   opened.migrate<database.Migrations>()
 
   // Up to four cores serve requests. They share what's created above, and the database's

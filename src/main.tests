@@ -981,14 +981,14 @@ test "an upload that's waiting its turn is refused if its token is replaced" {
 }
 
 // Where a call can be kept waiting by the uploads that came before it.
-type Wait = deals_queue | shared_queue | deals_lock | connection
+type Wait = deals_queue | uploads_share | deals_lock | connection
 
 test "wherever a call waits, a token that's replaced meanwhile changes nothing" {
   set_time_limit(120s)
   sent = `{"positions":[{"label":"late","is_win":true,"moves":[]}]}`
   (wait_at, who, method, path, body) = each(
     (Wait.deals_queue, "app", "POST", "/deals/old0/positions", sent),
-    (Wait.shared_queue, "app", "POST", "/deals/daily/positions", sent),
+    (Wait.uploads_share, "app", "POST", "/deals/daily/positions", sent),
     (Wait.deals_lock, "app", "POST", "/deals/old0/positions", sent),
     (Wait.connection, "app", "POST", "/deals/daily/positions", sent),
     (Wait.connection, "app", "PUT", "/deals/late", `{"start":"a"}`),
@@ -1000,7 +1000,7 @@ test "wherever a call waits, a token that's replaced meanwhile changes nothing" 
   pool = if wait_at is :connection { "SQL_POOL=3" } else { "SQL_POOL=16" }
   test_db.run(main, database.Migrations.steps, settings: [pool], () => {
     (ann, app) = player_of("a")
-    (rival, ahead) = (add_client("rival"), if wait_at is :shared_queue { 8 } else { 1 })
+    (rival, ahead) = (add_client("rival"), if wait_at is :uploads_share { 8 } else { 1 })
     for i in 0..ahead { _ = rival.put("/deals/old{i}", `{"start":"a"}`) }
     caller = if who == "ann" {
       ann

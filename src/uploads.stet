@@ -1,6 +1,7 @@
 // Game clients add the positions that their players have explored.
 import error
 import json { Json }
+import serving
 import sql { Row }
 import server/db { Tx }
 import server/http
@@ -41,23 +42,18 @@ fn Position.repeats_a_name(self) -> Bool {
 
 data Receipt is Json { added: Int }
 
-// An upload holds one of the database's 16 connections until it ends. The rest are kept for
-// players.
-const max_uploads_at_once = 8
-
-// An upload waits here, where it holds no connection, and not at its deal's lock. It waits for its
-// deal first, so that a busy deal takes only one of the places that all deals share.
+// Uploads mustn't hold all of the database's connections, and leave none for players. So they wait
+// their deal's turn here as well as at its lock, and each is a bulk transaction. Those get half of
+// the connections at most.
 fn upload(client: GameClient, deal: Name, body: Upload) -> Receipt {
-  in_turn("upload to {deal}", 1, () => in_turn("uploads", max_uploads_at_once, () => {
-    db.transaction(
-      tx => add_positions(edit tx, access.lock_deal(edit tx, client, deal), body.positions)
-    )
-  }))
-}
+  slots.run_when_free("upload to {deal}", () => 1, 2m, () => db.bulk_transaction(tx => {
+    // It's idle while its deal is being solved. A copy that freezes then has to give up the lock.
+    tx.execute("set local idle_in_transaction_session_timeout = '30s'")
+    locked = access.lock_deal(edit tx, client, deal)
 
-fn in_turn(queue: Str, places: Int, work: fn() -> Receipt fails error.Error) -> Receipt {
-  slots.run_when_free(queue, () => places, 2m, work)
-    else fail error.new(429, "Too many uploads are waiting.", code: "busy")
+    // A large deal takes seconds to solve, and other calls on this core mustn't wait for it.
+    serving.yielding(() => add_positions(edit tx, locked, body.positions))
+  })) else fail error.new(429, "That deal has too many uploads waiting.", code: "busy")
 }
 
 fn add_positions(edit tx: Tx, deal: LockedDeal, uploaded: [Position]) -> Receipt {
