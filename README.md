@@ -84,7 +84,7 @@ No proof sees what a SQL statement does, so each of these starts from the rows t
 These take on trust that the SQL saves the new positions, loads all that can reach one with the verdicts around them, and saves the answer, with no other upload in between. That's only tested. So are the query that follows the recorded moves for a hint, and that the solver finishes.
 
 **Also proved:**
-- An upload's new positions are passed on to be saved, once each and as they were sent. One that contradicts what's known, or the same upload, is refused, and that check refuses nothing else but a repeated move name. Spotting a repeated name, and the quotas, are only tested.
+- An upload's new positions are passed on to be saved, once each and as they were sent. One that contradicts what's known, or the same upload, is refused, and that check refuses nothing else but a repeated move name. Spotting a repeated name, ignoring the order of a position's moves, and the quotas are only tested.
 - Positions, moves and verdicts are opened for writing only in a transaction that has asked for the deal's lock. That the lock keeps two copies of the server apart is tested.
 - A review picks the attempt's last winnable, first unknown and first lost positions, and blames a move exactly when one goes from a winnable position to a lost one. Putting those in the reply is only tested.
 - An attempt is `won` at a win, `stuck` at any other position with no legal move, and otherwise `gave_up` or `playing`, as the player asked.
@@ -99,6 +99,7 @@ These take on trust that the SQL saves the new positions, loads all that can rea
 
 **Only tested:**
 - After each upload of a random deal, every hint and review agrees with a plain forward search, and each list of moves is played through to its end.
-- A player whose hints are closed gets the same bytes from every route, whether a position is a win or a dead end. Timing isn't compared. They can still learn which moves are legal, and which positions have been uploaded.
+- A player whose hints are closed gets the same bytes from every route, whether a position is a win or a dead end. Nothing beyond a win is read for them, which is checked on every call, and test/timing.py compares the time of that refusal. Other timing isn't compared. They can still learn which moves are legal, and which positions have been uploaded.
 - Uploads survive crashes and races, through one copy of the server or two, and players are kept apart.
-- test/solitaire.py has 160 players explore a small Klondike through two copies of the server, and checks their reviews against the game's rules. test/largest.py and slow/full_deal.py try the limits.
+- No other route waits for uploads, and a call that's waiting its turn is refused once its token is replaced.
+- test/solitaire.py has 160 players explore a small Klondike through two copies of the server, and checks their reviews against the game's rules. test/largest.py and slow/full_deal.py try the limits, and test/growth.py checks that a player's calls cost in step with their moves.
