@@ -1,13 +1,7 @@
 # Notes
 
 ## Open questions
-- **Do hints close again for a second attempt?** The spec withholds them "until the player has finished an attempt or asked to give up". For now they open for that player on that deal, and stay open.
-- **When is an attempt finished?** For now, when it reaches a win or a position with no legal moves. Reaching a lost position that still has moves doesn't finish it, since saying so would be a hint.
-- **May a refusal say that a move comes after a win?** For now it doesn't. That was the code `already_won`, which let a player check a line for a win without ending an attempt, against rule 4. A client that looked for it now gets `illegal_move`, with the same 422.
-- **What if a trusted client uploads a wrong list of moves?** For now the first upload of a position stands, and one that disagrees is refused. Nothing takes a position back, so the only cure is a new deal under another name.
-- **What should happen once a deal is full?** For now it takes no more positions, not even a win, so what's unknown stays unknown. Hints still suggest moves that nobody can upload, and a player who has gone past what's uploaded can save only the moves before that. A popular deal could get there: 500,000 positions is 5,000 games that each add 100. The alternative is a higher quota, with slower uploads.
-- **May a player whose hints are closed learn what has been uploaded?** For now they may: a save is refused as `not_uploaded` or `illegal_move`, and ends no attempt. That shows where others have been, but no verdict. The alternative is one refusal for both, and then a client can't tell when it has to upload.
-- **Should one player's calls be rationed?** For now only their size is limited. A player who sends 100 of the longest attempts at once slows others by a fraction of a second, and each can store up to 1,000 attempts at every deal.
+None.
 
 ## Rules that must always hold
 1. I'm never told that a position is lost unless everything that I could reach from it has been fully explored, and none of it is a win.
@@ -17,6 +11,9 @@
 5. Only a trusted game client can add to what's known, and nothing that's been uploaded is changed or lost. A position gets all of its moves at once.
 6. Nobody else sees or changes my attempts, and one that has ended is final.
 7. However slow or many the uploads are, nothing but another upload waits for them.
+8. Every position on my client's list is unexplored, and its moves lead to it from the start. While there's room, my list is empty only when all of my players' ended attempts are settled.
+9. Attempts still in play, and those of another client's players, make no difference to what my client is told.
+10. However slow or many the lists are, no player's call waits for them.
 
 ## Other rules
 - Labels and names are compared byte for byte, and can't hold a NUL. A label means nothing outside its deal.
@@ -24,12 +21,20 @@
 - The order of a position's moves doesn't matter, but their names have to differ. Two may lead to the same position.
 - `is_win` and `moves` have to be sent, so that a position is never taken for a dead end by mistake.
 - A position may be uploaded before any move is known to lead to it.
+- A position's first upload stands, so the only cure for a wrong one is a new deal under another name.
+- A full deal takes no more positions, not even a win, though hints still suggest moves to try. Lists stop well before that, to leave room for players' own games.
+- An attempt ends only at a win, with no legal move, or by giving up. Reaching a lost position that still has moves doesn't end it.
 - A win may list moves, but an attempt can't go on past one. The next move is refused as `illegal_move`, just as at a dead end.
 - Saving an attempt replaces its moves, so an undo is a shorter list.
 - To give up without playing, save an attempt with no moves and `give_up`. The deal's start has to have been uploaded.
 - Giving up at a win, or with no legal move, counts as `won` or `stuck`.
+- Once a player's hints are open at a deal, they stay open, even during a later attempt.
 - A hint whose `position` is blank is for the start.
-- Verdicts aren't shown to game clients or the operator. A client can issue its own players' tokens, so it's trusted not to peek.
+- An attempt that's still in play has an `outcome` too, for its moves so far. It doesn't count toward a list.
+- A list names no player, attempt or verdict, and asking for one changes and reserves nothing. If an upload lands meanwhile, the whole reply is true of the deal either before it or after it.
+- Which of several shortest ways a list gives depends only on what's been uploaded, and never on anyone's attempts.
+- Verdicts aren't shown to game clients or the operator. A client can issue its own players' tokens, and can infer something from its lists, so it's trusted not to peek.
+- Players' calls aren't rationed. Only their size is limited.
 - Two clients' players are different people, even under the same name. Replacing a client's token leaves its players' tokens and its uploads as they are.
 - A replaced token gets 401, even on a call that was already waiting its turn. Only a call whose turn had come goes on to its end.
 - Nothing is ever deleted.
