@@ -29,7 +29,8 @@ It listens on `HOST` (127.0.0.1) and `PORT` (8080). If it's reached by name, lis
 
 The last call answers:
 
-    {"losing_move": {"number": 1, "name": "draw"},
+    {"outcome": "slipped",
+     "losing_move": {"number": 1, "name": "draw"},
      "last_winnable": {"after_moves": 0, "position": "a", "verdict": "winnable",
                        "next_move": "ace up", "winning_moves": ["ace up"]},
      "first_lost": {"after_moves": 1, "position": "b", "verdict": "lost"}}
@@ -52,7 +53,15 @@ Every write is safe to send again. Upload the positions that an attempt passes t
 
 A **hint** has the position's `verdict`. A winnable one has the shortest known `winning_moves`. An unknown one has the moves `worth_trying`, the last of which leads where nobody has been. `next_move` is the first of either list.
 
-A **review** has a hint for each of the attempt's `last_winnable`, `first_unknown` and `first_lost` positions, if it has one. It names the `losing_move` once a winnable position is followed directly by a lost one. Until then, `first_unknown` says what to try tomorrow.
+A **review** has a hint for each of the attempt's `last_winnable`, `first_unknown` and `first_lost` positions, if it has one. It names the `losing_move` once a winnable position is followed directly by a lost one. Until then, `first_unknown` says what to try tomorrow. Its `outcome` is one of:
+
+| Outcome | Means |
+|-|-|
+| `won` | The attempt ends at a win |
+| `still_winnable` | Its last position is winnable, and isn't a win |
+| `slipped` | It has a `losing_move` |
+| `never_winnable` | The deal's start is lost |
+| `unsettled` | Some position on it is unknown |
 
 An error is `{"error": "…"}`, and these have a `code` too:
 

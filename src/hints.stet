@@ -11,7 +11,7 @@ import ./attempts { AttemptNumber }
 import ./database { Verdict }
 import ./names { Label, Name }
 import ./solver { PositionId }
-import ./turning
+import ./turning { Outcome }
 
 pub fn add_routes(edit router: http.Router<Identity>) {
   router.query("GET /deals/:deal/hint", show_hint)
@@ -45,6 +45,7 @@ data Milestone is Json { after_moves: Int, hint: format.Flat<Hint> }
 data LosingMove is Json { number: Int, name: Text }
 
 data Review is Json {
+  outcome: Outcome,
   losing_move: LosingMove?,
   last_winnable: Milestone?,
   first_unknown: Milestone?,
@@ -60,6 +61,7 @@ fn show_review(player: Player, edit tx: Tx, deal: Name, number: AttemptNumber) -
   verdicts = passed.map(standing => standing.verdict)
   points = turning.turning_points(verdicts)
   Review {
+    outcome: turning.outcome(verdicts, ends_at_win: attempt.state is :won),
     losing_move: turning.losing_move(verdicts)
       .map(n => LosingMove { number: n, name: attempt.moves[n - 1] }),
     last_winnable: milestone(edit tx, open, passed, points.last_winnable),

@@ -663,7 +663,7 @@ test "a review sharpens as others explore, until it names the move that lost" {
 
     _ = play(ann, "ab bc cd dd", give_up: true)
     expect review(ann).body
-      == `{"first_unknown":{"after_moves":0,"position":"a","verdict":"unknown",`
+      == `{"outcome":"unsettled","first_unknown":{"after_moves":0,"position":"a","verdict":"unknown",`
         + `"next_move":"ax","worth_trying":["ax"]},`
         + `"first_lost":{"after_moves":3,"position":"d","verdict":"lost"}}`
 
@@ -676,6 +676,7 @@ test "a review sharpens as others explore, until it names the move that lost" {
 
     _ = upload(rival, "z c")
     expect review(ann).json_at("losing_move") == `{"number":2,"name":"bc"}`
+    expect review(ann).text_at("outcome") == "slipped"
     expect review(ann).int_at("first_lost.after_moves") == 2
     expect not review(ann).contains("first_unknown")
     expect play(ann, "ab by yw", number: 2).text_at("state") == "won"
@@ -686,7 +687,8 @@ test "no move is blamed in a deal that could never be won" {
   with_server(() => {
     (ann, _) = player_of("a b, b")
     _ = play(ann, "ab")
-    expect review(ann).body == `{"first_lost":{"after_moves":0,"position":"a","verdict":"lost"}}`
+    expect review(ann).body
+      == `{"outcome":"never_winnable","first_lost":{"after_moves":0,"position":"a","verdict":"lost"}}`
     expect review(ann, number: 2).text_at("code") == "no_such_attempt"
   })
 }
@@ -695,11 +697,24 @@ test "a game that was won, or given up too soon, is winnable to its end" {
   with_server(() => {
     (ann, _) = player_of("a b, b a c, c!")
     _ = play(ann, "ab ba ab", give_up: true)
+    expect review(ann).text_at("outcome") == "still_winnable"
     expect review(ann).int_at("last_winnable.after_moves") == 3
     expect review(ann).json_at("last_winnable.winning_moves") == `["bc"]`
     _ = play(ann, "ab bc", number: 2)
     expect review(ann, number: 2).body
-      == `{"last_winnable":{"after_moves":2,"position":"c","verdict":"winnable","winning_moves":[]}}`
+      == `{"outcome":"won","last_winnable":{"after_moves":2,"position":"c",`
+        + `"verdict":"winnable","winning_moves":[]}}`
+  })
+}
+
+test "an attempt that's still in play has the outcome of its moves so far" {
+  with_server(() => {
+    (ann, _) = player_of("a b c w, b b, c x, w!")
+    _ = play(ann, "aw", number: 2)
+    for (moves, outcome) in [("", "still_winnable"), ("ab", "slipped"), ("ac", "unsettled")] {
+      expect play(ann, moves).text_at("state") == "playing"
+      expect review(ann).text_at("outcome") == outcome
+    }
   })
 }
 
@@ -789,6 +804,7 @@ fn expect_right_hint(pool: Pool, label: Text, seen: SeenHint) {
 data SeenMove is Json { number: Int, name: Text }
 
 data SeenReview is Json {
+  outcome: Text,
   losing_move: SeenMove?,
   last_winnable: SeenHint?,
   first_unknown: SeenHint?,
@@ -818,6 +834,13 @@ fn expect_right_review(pool: Pool, played: [Text], seen: SeenReview) {
     } else {
       none
     }
+
+  is_won = pool[labels[played.size]].is_win
+  expect (seen.outcome == "won") == is_won
+  expect (seen.outcome == "still_winnable") == (verdicts[played.size] == "winnable" and not is_won)
+  expect (seen.outcome == "slipped") == (seen.losing_move is not none)
+  expect (seen.outcome == "never_winnable") == (verdicts[0] == "lost")
+  expect (seen.outcome == "unsettled") == (unknown > 0)
 }
 
 // Plays up to six moves from "a", through uploaded positions. Returns them and how giving up ends.

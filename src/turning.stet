@@ -1,4 +1,5 @@
 // Finds where an attempt slipped away.
+import json { Json }
 import ./database { Verdict }
 
 // Each is a number of moves from the start, and stands for the position after that many.
@@ -57,3 +58,20 @@ expect losing_move([:winnable, :winnable, :lost, :lost]) == 2
 expect losing_move([:winnable, :unknown, :lost]) is none
 expect losing_move([:lost, :lost]) is none
 expect losing_move([]) is none
+
+pub type Outcome = won | still_winnable | slipped | never_winnable | unsettled
+pub Outcome is Json
+
+// Sums up an attempt. `verdicts` has the start's, and then the one after each move.
+pub fn outcome(verdicts: [Verdict], ends_at_win: Bool) -> Outcome {
+  if ends_at_win { return :won }
+  if verdicts.has(:unknown) { return :unsettled }
+  if verdicts.last() is some(:winnable) { return :still_winnable }
+  if verdicts.first() is some(:lost) { :never_winnable } else { :slipped }
+}
+
+expect outcome([:winnable, :winnable], ends_at_win: true) == :won
+expect outcome([:winnable, :winnable], ends_at_win: false) == :still_winnable
+expect outcome([:winnable, :lost], ends_at_win: false) == :slipped
+expect outcome([:lost, :lost], ends_at_win: false) == :never_winnable
+expect outcome([:winnable, :unknown, :lost], ends_at_win: false) == :unsettled
