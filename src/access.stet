@@ -9,6 +9,7 @@ import server/db { Tx }
 import server/http { SignedIn, Staff }
 import server/tables
 import server/verbs
+import ./solver { PositionId }
 
 // ## Callers
 
@@ -141,6 +142,18 @@ pub fn lock_deal(edit tx: Tx, client: GameClient, name: Str) -> LockedDeal {
   LockedDeal { id: locked.id }
 }
 
+// A game client that's asking what to explore at one deal.
+pub check Explorer { client: GameClient, pub deal: Deal }
+
+pub fn begin_list(edit tx: Tx, client: GameClient, name: Str) -> Explorer {
+  client.check_token(edit tx)
+  Explorer { client, deal: find_deal(edit tx, name) }
+}
+
+pub fn deal_row(explorer: Explorer) -> sql.Rows<Deals> {
+  Deals.rows().read_only().where("id = {explorer.deal.id}")
+}
+
 pub fn locked_row(deal: LockedDeal) -> sql.Writable<Deals, sql.Everyone> {
   Deals.rows().where("id = {deal.id}")
 }
@@ -178,9 +191,24 @@ Attempts is tables.OfMember {
 
 pub fn own_attempts(player: Player) -> sql.Writable<Attempts> { Attempts.writable(player.owner) }
 
+data PlayersTrail is Row { player_id: Int, position_ids: List<PositionId> }
+pub data Trail is Row { position_ids: List<PositionId> }
+
+// The positions that each of the client's own players' ended attempts at the deal went through.
+// `offset 0` keeps it a lookup for each player, where a join might scan every deal's attempts.
+pub fn ended_attempts(explorer: Explorer) -> sql.Rows<Trail> {
+  ended = Attempts.whole().any_owner_read<PlayersTrail>(
+    "deal_id = {explorer.deal.id} and state <> 'playing'"
+  )
+  """
+    select mine.position_ids from {own_players(explorer.client)} p,
+      lateral (select a.position_ids from {ended} a where a.player_id = p.id offset 0) mine
+    """
+}
+
 // ## Outlooks
-// These say which positions can be won, and how. An upload keeps them up to date, and the only
-// other way to reach them is with a HintsOpen.
+// These say which positions can be won, and how. An upload keeps them up to date, and a client's
+// list starts from them. The only other way to reach them is with a HintsOpen.
 
 pub type Outlooks {}
 
@@ -190,6 +218,8 @@ Outlooks is tables.Shared {
 }
 
 pub fn writable_outlooks(_: LockedDeal) -> sql.Writable<Outlooks, sql.Everyone> { Outlooks.rows() }
+
+pub fn outlooks_for_list(_: Explorer) -> sql.Rows<Outlooks> { Outlooks.rows().read_only() }
 
 // The caller has finished an attempt at this deal, or given one up.
 pub check HintsOpen { deal_id: Int }

@@ -16,6 +16,7 @@ import ./hints
 import ./attempts
 import ./uploads
 import ./deals
+import ./wanted
 
 // A lock ends with its transaction, so a LockedDeal mustn't be carried into another.
 claim before access.writable_positions(deal) inside db.bulk_transaction {
@@ -38,6 +39,7 @@ fn add_routes(edit router: http.Router<Identity>) {
   uploads.add_routes(edit router)
   attempts.add_routes(edit router)
   hints.add_routes(edit router)
+  wanted.add_routes(edit router)
   router.health("/healthz", () => true)
 }
 

@@ -727,6 +727,98 @@ test "nobody else can review an attempt" {
   })
 }
 
+// ## Wanted positions
+
+fn ask(client: TestClient, query: Str = "") -> Reply { client.get("/deals/daily/wanted{query}") }
+
+// Like `upload`, for moves that have names of their own. In "a left:b, b!", left leads from a to b.
+fn upload_named(client: TestClient, graph: Str) {
+  positions = graph.split(',').map(line => {
+    words = line.words().list()
+    moves = words[1..].map(move => {
+      (name, to) = move.cut(':')
+      SentMove { name, to: to else panic("{move} leads nowhere") }
+    })
+
+    SentPosition { label: words[0].trim_suffix("!"), is_win: words[0].ends_with("!"), moves }
+  })
+
+  expect client.post("/deals/daily/positions", json.encode(Sent { positions })).status() == 200
+}
+
+// Returns Ann, Bob and their client, at a deal that's unknown to the left and won to the right.
+fn players_at_fork() -> (TestClient, TestClient, TestClient) {
+  app = client_with_deal()
+  upload_named(app, "a left:b right:w, b x:c y:u2, c p:u1 q:e, e r:u0, w!")
+  (add_player(app, "ann"), add_player(app, "bob"), app)
+}
+
+test "only the client's own players' ended attempts at that deal count as unsettled" {
+  with_server(() => {
+    (ann, bob, app) = players_at_fork()
+    rival = add_client("rival")
+    _ = add_player(rival, "ann")
+    _ = app.put("/deals/other", `{"start":"a"}`)
+    _ = upload(app, "a b", deal: "other")
+    expect ann.put("/deals/other/attempts/1", `{"moves":[],"give_up":true}`).status() == 200
+    _ = play(ann, "left x")
+    expect ask(app).int_at("unsettled") == 0
+
+    _ = (play(ann, "left x", give_up: true), play(bob, "left", give_up: true))
+    expect ask(app).int_at("unsettled") == 2
+    _ = play(bob, "left", give_up: true, number: 2)
+    expect ask(app).int_at("unsettled") == 3 and ask(rival).int_at("unsettled") == 0
+  })
+}
+
+test "an attempt is unsettled wherever on it the unknown positions are" {
+  with_server(() => {
+    // An attempt can stay for as long as it likes at a, which is winnable, at b, and at c, which is
+    // lost.
+    (ann, app) = player_of("a a b c w, b b c x, c c, w!")
+    var number = 0, unsettled = 0
+    for winnable in 0..3 {
+      for unknown in 0..3 {
+        for lost in 0..3 {
+          labels = ("a".repeat(winnable + 1) + "b".repeat(unknown) + "c".repeat(lost)).char_list()
+          moves = List.filled_by(labels.size - 1, i => "{labels[i]}{labels[i + 1]}")
+          number += 1
+          expect play(ann, moves.join(" "), give_up: true, number: number).status() == 200
+          if unknown > 0 { unsettled += 1 }
+          expect ask(app).int_at("unsettled") == unsettled
+        }
+      }
+    }
+  })
+}
+
+test "only a game client can ask, and only about a deal that exists" {
+  with_server(() => {
+    (_, bob, app) = players_at_fork()
+    expect ask(bob).status() == 403 and ask(operator()).status() == 403
+    expect ask(anonymous()).status() == 401
+    missing = app.get("/deals/other/wanted")
+    expect missing.status() == 404 and missing.text_at("code") == "no_such_deal"
+  })
+}
+
+test "a deal has no room to explore at 400,000 positions or 2,000,000 moves, but takes games" {
+  with_server(() => {
+    (ann, app) = player_of("a b c")
+    _ = play(ann, "", give_up: true)
+    with db.Pool = db.new_pool(), db.Db = test_db.of_scene() {
+      (explored, moves) = each((399_999, 999_998), (1, 1_999_999))
+      _ = db.execute("update deal set explored_count = {explored}, move_count = {moves}")
+    }
+
+    expect ask(app).body == `{"unsettled":1,"has_room":true}`
+    _ = upload(app, "b d")
+    expect ask(app).body == `{"unsettled":1,"has_room":false}`
+    expect upload(app, "c e, e").body == `{"added":2}`
+    expect play(ann, "ac ce", number: 2).text_at("state") == "stuck"
+  })
+}
+
 // ## Replies against a model
 
 // What's been uploaded to a deal, by label. The model knows nothing else.
@@ -1081,5 +1173,6 @@ test "each route keeps players apart" {
     :untested("/players/*"),
     :untested("PUT /deals/:deal"),
     :untested("POST /deals/:deal/positions"),
+    :untested("GET /deals/:deal/wanted"),
   ])
 }
