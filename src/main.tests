@@ -753,6 +753,118 @@ fn players_at_fork() -> (TestClient, TestClient, TestClient) {
   (add_player(app, "ann"), add_player(app, "bob"), app)
 }
 
+const nothing_wanted: Str = `{"unsettled":0,"has_room":true,"positions":[]}`
+
+data SeenPosition is Json { position: Text, moves: List<Text> }
+data SeenList is Json { unsettled: Int, has_room: Bool, positions: List<SeenPosition> }
+
+fn seen_list(reply: Reply) -> SeenList { json.decode_strict(reply.body) }
+
+// Returns something like "u1 by left x p, u2 by left y".
+fn listed(reply: Reply) -> Text {
+  seen_list(reply).positions.map(seen => "{seen.position} by {seen.moves.join(" ")}").join(", ")
+}
+
+test "a list has what can be reached from an ended attempt's last unknown position" {
+  with_server(() => {
+    (ann, _, app) = players_at_fork()
+    _ = play(ann, "left x")
+    expect ask(app).body == nothing_wanted
+
+    _ = play(ann, "left x", give_up: true)
+    expect ask(app).body
+      == `{"unsettled":1,"has_room":true,"positions":[{"position":"u1","moves":["left","x","p"]},`
+        + `{"position":"u0","moves":["left","x","q","r"]}]}`
+    expect listed(ask(app, "?limit=1")) == "u1 by left x p"
+    expect review(ann).text_at("outcome") == "unsettled"
+  })
+}
+
+test "exploring what's listed works back through an attempt, until it's settled" {
+  with_server(() => {
+    (ann, _, app) = players_at_fork()
+    _ = play(ann, "left x", give_up: true)
+    upload_named(app, "u1, u0 back:c")
+    expect listed(ask(app)) == "u2 by left y"
+
+    (last, blamed) = each(("u2", `{"number":1,"name":"left"}`), ("u2!", `{"number":2,"name":"x"}`))
+    upload_named(app, last)
+    expect ask(app).body == nothing_wanted
+    expect review(ann).text_at("outcome") == "slipped"
+    expect review(ann).json_at("losing_move") == blamed
+  })
+}
+
+test "a list is nearest first from any of the client's questions, and then by label" {
+  with_server(() => {
+    (ann, bob, app) = players_at_fork()
+    _ = (play(ann, "left x", give_up: true), play(bob, "left", give_up: true))
+    expect ask(app).int_at("unsettled") == 2
+    expect listed(ask(app)) == "u1 by left x p, u2 by left y, u0 by left x q r"
+
+    rival = add_client("rival")
+    _ = add_player(rival, "ann")
+    expect ask(rival).body == nothing_wanted
+  })
+}
+
+test "a limit is from 1 to 1,000, or else blank" {
+  with_server(() => {
+    (ann, _, app) = players_at_fork()
+    _ = play(ann, "left x", give_up: true)
+    for limit in ["", "2", "1000"] { expect ask(app, "?limit={limit}").body == ask(app).body }
+    for limit in [
+      "0", "1001", "x", "-1", "1.5", "1e2", "%201", "1&limit=2", "99999999999999999999",
+    ] {
+      expect ask(app, "?limit={limit}").status() == 400
+    }
+  })
+}
+
+test "an attempt that's won, still winnable or never winnable asks for nothing" {
+  with_server(() => {
+    (ann, bob, app) = players_at_fork()
+    _ = (play(ann, "right"), play(bob, "", give_up: true))
+    expect review(ann).text_at("outcome") == "won"
+    expect review(bob).text_at("outcome") == "still_winnable"
+    expect ask(app).body == nothing_wanted
+
+    _ = app.put("/deals/other", `{"start":"a"}`)
+    expect app.get("/deals/other/wanted").body == nothing_wanted
+    _ = upload(app, "a a", deal: "other")
+    _ = ann.put("/deals/other/attempts/1", `{"moves":[],"give_up":true}`)
+    expect ann.get("/deals/other/attempts/1/review").text_at("outcome") == "never_winnable"
+    expect app.get("/deals/other/wanted").body == nothing_wanted
+  })
+}
+
+test "a listed way leaves out an attempt's detours, and doesn't go on past a win" {
+  with_server(() => {
+    app = add_client("app")
+    _ = app.put("/deals/daily", `{"start":"s"}`)
+    upload_named(app, "s a:m b:w, m stay:m on:n, n on:t, w! on:t, t go:z run:Z")
+    _ = play(add_player(app, "ann"), "a stay stay on on", give_up: true)
+    expect listed(ask(app)) == "Z by a on on run, z by a on on go"
+  })
+}
+
+test "a list stops at its limit, or before it has over 200,000 moves" {
+  set_time_limit(120s)
+  with_server(() => {
+    app = client_with_deal()
+    (length, most) = each((1_000, 199), (999, 200))
+    line = List.filled_by(length, i => if i == 0 { "a on:1" } else { "{i} on:{i + 1}" })
+    ends = List.filled_by(300, i => "u{i}")
+    upload_named(app, "{line.join(", ")}, {length} {ends.map(end => "{end}:{end}").join(" ")}")
+    _ = play(add_player(app, "ann"), "", give_up: true)
+    for (query, count) in [("", 100), ("?limit=", 100), ("?limit=1000", most)] {
+      expect seen_list(ask(app, query)).positions
+        == ends.sorted()[..count]
+          .map(end => SeenPosition { position: end, moves: List.filled(length, "on") + [end] })
+    }
+  })
+}
+
 test "only the client's own players' ended attempts at that deal count as unsettled" {
   with_server(() => {
     (ann, bob, app) = players_at_fork()
@@ -811,9 +923,11 @@ test "a deal has no room to explore at 400,000 positions or 2,000,000 moves, but
       _ = db.execute("update deal set explored_count = {explored}, move_count = {moves}")
     }
 
-    expect ask(app).body == `{"unsettled":1,"has_room":true}`
+    expect ask(app).body
+      == `{"unsettled":1,"has_room":true,"positions":[{"position":"b","moves":["ab"]},`
+        + `{"position":"c","moves":["ac"]}]}`
     _ = upload(app, "b d")
-    expect ask(app).body == `{"unsettled":1,"has_room":false}`
+    expect ask(app).body == `{"unsettled":1,"has_room":false,"positions":[]}`
     expect upload(app, "c e, e").body == `{"added":2}`
     expect play(ann, "ac ce", number: 2).text_at("state") == "stuck"
   })

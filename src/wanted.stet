@@ -1,42 +1,61 @@
 // Tells a game client where to explore, so that its players' reviews get settled.
 import error
 import json { Json }
+import serving
 import sql { Row }
 import server/db { Tx }
 import server/http
 import server/slots
 import server/verbs { Verbs }
-import ./access { Identity, Explorer, GameClient }
+import ./access { Identity, Deal, Explorer, GameClient }
+import ./affected { Explored, Positions }
+import ./frontier { Candidate }
 import ./names { Name }
-import ./solver { PositionId }
+import ./solver { Move, PositionId }
 
 // Lists stop at these, which leaves the rest of a deal's quotas to players' own games.
 const room_for_explored = 400_000
 const room_for_moves = 2_000_000
+
+const max_listed_moves = 200_000
 
 pub fn add_routes(edit router: http.Router<Identity>) {
   limits = http.Options { memory: 2 << 30, cpu: 30s, time_limit: 5m }
   router.with(limits, group => group.read("GET /deals/:deal/wanted", show_wanted))
 }
 
-data Wanted is Json { unsettled: Int, has_room: Bool }
+type Limit = Int where 1 <= it <= 1_000
+data Asked is http.Query { limit: Limit? = none }
+
+data WantedPosition is Json { position: Text, moves: List<Text> }
+data Wanted is Json { unsettled: Int, has_room: Bool, positions: List<WantedPosition> }
 
 // A list can take seconds, and mustn't use up the connections or the cores that players need. So
 // only two are made at once, and the rest wait here, where they hold neither. One snapshot keeps
 // the whole reply true of one moment.
-fn show_wanted(client: GameClient, deal: Name) -> Wanted {
+fn show_wanted(client: GameClient, deal: Name, asked: Asked) -> Wanted {
   var unused = ()
   slots.run_when_free("lists", () => 2, 2m, () => db.long_snapshot(edit unused, (tx, _) => {
     explorer = access.begin_list(edit tx, client, deal)
-    questions = load_questions(edit tx, explorer)
-    Wanted {
-      unsettled: questions.sum(question => question.attempts),
-      has_room: has_room(edit tx, explorer),
-    }
+    serving.yielding(() => find_wanted(edit tx, explorer, asked.limit else 100))
   })) else fail error.new(429, "Too many lists are waiting.", code: "busy")
 }
 
-fn has_room(edit tx: Tx, explorer: Explorer) -> Bool {
+fn find_wanted(edit tx: Tx, explorer: Explorer, limit: Limit) -> Wanted {
+  questions = load_questions(edit tx, explorer)
+  has_room = has_room_to_explore(edit tx, explorer)
+  Wanted {
+    unsettled: questions.sum(question => question.attempts),
+    has_room,
+    positions: if has_room and not questions.is_empty() {
+      list_positions(edit tx, explorer.deal, questions.map(question => question.id), limit)
+    } else {
+      []
+    },
+  }
+}
+
+fn has_room_to_explore(edit tx: Tx, explorer: Explorer) -> Bool {
   error.found(tx.one<Bool>("""
     select explored_count < {room_for_explored} and move_count < {room_for_moves}
     from {access.deal_row(explorer)}
@@ -71,4 +90,62 @@ fn load_questions(edit tx: Tx, explorer: Explorer) -> List<Question> {
     where (select o.verdict from {outlooks} o where o.position_id = last.id) = 'unknown'
     group by last.id
     """)
+}
+
+fn list_positions(
+  edit tx: Tx,
+  deal: Deal,
+  questions: [PositionId],
+  limit: Limit,
+) -> List<WantedPosition> {
+  explored = load_explored(edit tx, deal)
+  start = error.found(
+    tx.one<PositionId>(
+      "select id from {access.positions()} where deal_id = {deal.id} and label = {deal.start}"
+    )
+  )
+  chosen = choose(edit tx, frontier.nearest_unexplored(explored, questions, limit), limit)
+  ways = frontier.ways_to(explored, start, chosen.map(position => position.id), max_listed_moves)
+  names = load_names(edit tx, ways)
+  List.filled_by(ways.size, i => WantedPosition {
+    position: chosen[i].label,
+    moves: ways[i].map(move => names[move]),
+  })
+}
+
+data ExploredRow is Row { id: PositionId, is_win: Bool, targets: List<PositionId> }
+
+// A large deal's labels and names can come to a gigabyte, so the search does without them.
+fn load_explored(edit tx: Tx, deal: Deal) -> Positions {
+  rows = tx.all<ExploredRow>("""
+    select p.id, p.kind = 'win' as is_win,
+      array(select m.to_id from {access.moves()} m where m.from_id = p.id order by m.number) as targets
+    from {access.positions()} p where p.deal_id = {deal.id} and p.kind <> 'unexplored'
+    """)
+  Map.of(rows, row => (row.id, Explored { is_win: row.is_win, targets: row.targets }))
+}
+
+data Chosen is Row { id: PositionId, label: Text }
+
+// Returns the first `limit` of `candidates`, nearest first and then by label.
+fn choose(edit tx: Tx, candidates: [Candidate], limit: Limit) -> List<Chosen> {
+  ids = candidates.map(candidate => candidate.id)
+  distances = candidates.map(candidate => Int(candidate.distance))
+  tx.all<Chosen>("""
+    select c.id, (select p.label from {access.positions()} p where p.id = c.id) collate "C" as label
+    from unnest({ids}::bigint[], {distances}::bigint[]) as c (id, distance)
+    order by c.distance, label limit {limit}
+    """)
+}
+
+// Ways mostly begin alike, so each move's name is read only once.
+fn load_names(edit tx: Tx, ways: [List<Move>]) -> Map<Move, Text> {
+  moves = Set.of(ways.flat_map(way => way)).keys()
+  names = tx.all<Text>("""
+    select (select m.name from {access.moves()} m where m.from_id = a.id and m.number = a.number)
+    from unnest({moves.map(move => move.from)}::bigint[], {moves.map(move => move.number)}::int[])
+      with ordinality as a (id, number, place)
+    order by a.place
+    """)
+  Map.of_pairs(List.filled_by(moves.size, i => (moves[i], names[i])))
 }
