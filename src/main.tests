@@ -838,6 +838,15 @@ test "an attempt that's won, still winnable or never winnable asks for nothing" 
   })
 }
 
+test "which of two equal ways is listed doesn't depend on the one that was played" {
+  with_server(() => {
+    (ann, app) = player_of("a b c, b d, c d, d x")
+    rival = add_client("rival")
+    _ = (play(ann, "ab bd", give_up: true), play(add_player(rival, "bob"), "ac cd", give_up: true))
+    expect ask(app).int_at("positions.size") == 1 and ask(app).body == ask(rival).body
+  })
+}
+
 test "a listed way leaves out an attempt's detours, and doesn't go on past a win" {
   with_server(() => {
     app = add_client("app")
@@ -845,6 +854,19 @@ test "a listed way leaves out an attempt's detours, and doesn't go on past a win
     upload_named(app, "s a:m b:w, m stay:m on:n, n on:t, w! on:t, t go:z run:Z")
     _ = play(add_player(app, "ann"), "a stay stay on on", give_up: true)
     expect listed(ask(app)) == "Z by a on on run, z by a on on go"
+  })
+}
+
+test "a list's labels are in order byte for byte, whatever they hold" {
+  with_server(() => {
+    app = client_with_deal()
+    odd: List<Text> = [" K♠ ", `"\{a,b}'`, "%_&+", "10", "9", "NULL", "Z", "k♠", "z", "é"]
+    moves = List.filled_by(odd.size, i => SentMove { name: odd[odd.size - 1 - i], to: odd[i] })
+    start = SentPosition { label: "a", is_win: false, moves }
+    _ = app.post("/deals/daily/positions", json.encode(Sent { positions: [start] }))
+    _ = play(add_player(app, "ann"), "", give_up: true)
+    expect seen_list(ask(app)).positions
+      == moves.map(move => SeenPosition { position: move.to, moves: [move.name] })
   })
 }
 
@@ -1096,6 +1118,89 @@ test "after each upload, every hint and review is right for all that's been uplo
         pool.keys() + pool.values().flat_map(position => position.moves.map(move => move.to))
       for label in Set.of(mentioned) {
         expect_right_hint(pool, label, json.decode_strict(hint(ann, label).body))
+      }
+    }
+  })
+}
+
+// The fewest moves to each label that can be reached from `origins`. It tries every move again and
+// again, until nothing gets nearer.
+fn distances_from(pool: Pool, origins: [Text], passes_wins: Bool) -> Map<Text, Int> {
+  var distances: Map<Text, Int> = Map.of(origins, label => (label, 0))
+  for _ in 0..pool.size {
+    for label, position in pool {
+      here = distances.get(label) else continue
+      if position.is_win and not passes_wins { continue }
+      for move in position.moves {
+        if distances.get(move.to) is some(known) and known <= here + 1 { continue }
+        distances[move.to] = here + 1
+      }
+    }
+  }
+
+  distances
+}
+
+// `ended` has the moves of each attempt that counts. Any shortest way will do, so this plays the
+// one that was sent.
+fn expect_right_list(pool: Pool, ended: [List<Text>], limit: Int, seen: SeenList) {
+  var questions = List<Text>()
+  for played in ended {
+    unknown =
+      labels_along(pool, "a", played).filter(at => searched(pool, at).starts_with("unknown"))
+    if unknown.last() is some(last) { questions.push(last) }
+  }
+
+  nearest = distances_from(pool, questions, passes_wins: true)
+    .map((label, distance) => (distance, label))
+    .filter(((_, label)) => not pool.has(label))
+    .sorted()
+  expect seen.has_room and seen.unsettled == questions.size
+  expect seen.positions.is_empty() == questions.is_empty()
+  expect seen.positions.map(wanted => wanted.position)
+    == nearest.first_items(limit).map(((_, label)) => label)
+
+  from_start = distances_from(pool, ["a"], passes_wins: false)
+  for wanted in seen.positions {
+    expect wanted.moves.size == from_start[wanted.position]
+    expect labels_along(pool, "a", wanted.moves)[wanted.moves.size] == wanted.position
+  }
+}
+
+test "after each upload, each client's list is right for its own players' ended attempts" {
+  set_time_limit(120s)
+  var rng = random.new(each(0..40))
+  positions = random_positions(edit rng).sorted_by(position => position.label != "a")
+  with_server(() => {
+    clients = [client_with_deal(), add_client("rival")]
+    players = clients.map(client => [add_player(client, "ann"), add_player(client, "bob")])
+    var pool = Pool(), ended = List.filled(2, List<List<Text>>())
+    for round, position in positions {
+      sent = json.encode(Sent { positions: [position] })
+      expect clients[rng.below(2)].post("/deals/daily/positions", sent).status() == 200
+      pool[position.label] = position
+      before = clients.map(client => ask(client).body)
+
+      // Nothing changes for the other client, or for either if the attempt is still in play.
+      (owner, give_up) = (rng.below(2), rng.below(3) > 0)
+      (played, _) = random_attempt(edit rng, pool)
+      saved = play(players[owner][rng.below(2)], played.join(" "), give_up, number: round + 1)
+      has_ended = saved.text_at("state") != "playing"
+      if has_ended { ended[owner].push(played) }
+
+      // A position has the same way in every list, whichever attempts put it there.
+      var ways = Map<Text, List<Text>>()
+      for i, client in clients {
+        reply = ask(client)
+        if i != owner or not has_ended { expect reply.body == before[i] }
+        expect_right_list(pool, ended[i], 100, seen_list(reply))
+        limit = 1 + rng.below(3)
+        expect_right_list(pool, ended[i], limit, seen_list(ask(client, "?limit={limit}")))
+        for body in [before[i], reply.body] {
+          for wanted in json.decode_strict<SeenList>(body).positions {
+            expect ways.get_or_insert(wanted.position, wanted.moves) == wanted.moves
+          }
+        }
       }
     }
   })
