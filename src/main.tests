@@ -1208,32 +1208,40 @@ test "after each upload, each client's list is right for its own players' ended 
 
 // ## Beside slow uploads
 
-// For 20 s, any upload is held up just before it saves its outlooks, as it would be by a large
-// deal.
-fn hold_up_uploads() {
+// For 20 s, any call that needs what's locked is held up, as it would be by a large deal.
+fn hold(lock: sql.Statement) {
   with db.Pool = db.new_pool(), db.Db = test_db.of_scene() {
     db.bulk_transaction(tx => {
-      _ = tx.execute_and_count("lock table outlook in exclusive mode")
+      _ = tx.execute_and_count(lock)
       _ = tasks.sleep(20s)
     })
   }
 }
 
-// Calls `meanwhile` once `uploads` have begun, and long before any of them can end.
-fn beside_slow_uploads(uploads: concurrent fn() -> List<Reply>, meanwhile: fn()) -> List<Reply> {
+// Calls `meanwhile` once `calls` have begun, and long before any of them can end.
+fn beside_lock(
+  lock: sql.Statement,
+  calls: concurrent fn() -> List<Reply>,
+  meanwhile: fn(),
+) -> List<Reply> {
   (_, _, replies) = tasks.all(
     () => {
       _ = tasks.sleep(2s)
       meanwhile()
     },
-    hold_up_uploads,
+    () => hold(lock),
     () => {
       _ = tasks.sleep(1s)
-      uploads()
+      calls()
     },
   )
 
   replies
+}
+
+// Any upload is held up just before it saves its outlooks.
+fn beside_slow_uploads(uploads: concurrent fn() -> List<Reply>, meanwhile: fn()) -> List<Reply> {
+  beside_lock("lock table outlook in exclusive mode", uploads, meanwhile)
 }
 
 test "a deal can be announced again during an upload to it" {
@@ -1286,6 +1294,7 @@ test "however many uploads are under way, to however many deals, no other route 
           (app, "PUT", "/deals/daily", `{"start":"a"}`, 200),
           (app, "PUT", "/deals/daily", `{"start":"b"}`, 409),
           (app, "PUT", "/deals/tomorrow", `{"start":"a"}`, 200),
+          (app, "GET", "/deals/daily/wanted", "", 200),
           (ann, "GET", "/deals/daily", "", 200),
           (ann, "PUT", "/deals/daily/attempts/2", `{"moves":[]}`, 200),
           (ann, "GET", "/deals/daily/attempts/2", "", 200),
@@ -1367,6 +1376,72 @@ fn replace_tokens_soon() {
     _ = db.execute("update client set token_hash = 'replaced' where name = 'app'")
     _ = db.execute("update player set token_hash = 'replaced' where name = 'ann'")
   }
+}
+
+// ## Lists beside other calls
+
+test "a list that an upload lands in is true of the deal either before it or after it" {
+  set_time_limit(120s)
+  with_server(() => {
+    (ann, bob, app) = players_at_fork()
+    _ = (play(ann, "left x", give_up: true), play(bob, "left", give_up: true))
+    (before, delay) = (ask(app).body, each(0..12))
+    (reply, _) = simulate(
+      only: [],
+      () => tasks.all(
+        () => {
+          // A list takes fewer statements than an upload, so it has to start later to overlap its
+          // end.
+          for _ in 0..delay { _ = app.get("/deals/daily") }
+          ask(app)
+        },
+        () => upload_named(app, "u1, u0, u2 on:u3"),
+      ),
+    )
+
+    expect listed(ask(app)) == "u3 by left y on"
+    expect reply.body == before or reply.body == ask(app).body
+  })
+}
+
+// Any list is held up once it has a connection, and so is any upload.
+fn beside_slow_lists(calls: concurrent fn() -> List<Reply>, meanwhile: fn()) -> List<Reply> {
+  beside_lock("lock table outlook in access exclusive mode", calls, meanwhile)
+}
+
+// A hint or a review would wait for the test's own lock, so test/lists.py tries a hint.
+test "however many lists are under way, and uploads too, no player's call waits for them" {
+  set_time_limit(120s)
+  (pool, upload_count) = (each(5, 6, 8, 16), each(0, 10))
+  test_db.run(main, database.Migrations.steps, settings: ["SQL_POOL={pool}"], () => {
+    (ann, app) = player_of("a b")
+    _ = play(ann, "", give_up: true)
+    for i in 0..upload_count { _ = app.put("/deals/old{i}", `{"start":"a"}`) }
+    replies = beside_slow_lists(
+      () => tasks.map_index(upload_count + 30, i => {
+        if i < upload_count { upload(app, "a", deal: "old{i}") } else { ask(app) }
+      }),
+      () => {
+        hurried = ann.with_timeout(1s)
+        expect hurried.get("/deals/daily").end is :status(200)
+        expect play(hurried, "", number: 2).end is :status(200)
+        expect hurried.get("/deals/daily/attempts/2").end is :status(200)
+      },
+    )
+
+    expect replies[..upload_count].all(reply => reply.body == `{"added":1}`)
+    expect replies[upload_count..].all(reply => listed(reply) == "b by ab")
+  })
+}
+
+test "a list that's waiting its turn is refused if its token is replaced" {
+  with_server(() => {
+    (_, app) = player_of("a b")
+    replies =
+      beside_slow_lists(() => tasks.map_index(3, _ => ask(app)), () => { _ = add_client("app") })
+
+    expect replies.map(reply => reply.status()).sorted() == [200, 200, 401]
+  })
 }
 
 // ## Every route
