@@ -33,11 +33,15 @@ data Wanted is Json { unsettled: Int, has_room: Bool, positions: List<WantedPosi
 // A list can take seconds, and mustn't use up the connections or the cores that players need. So
 // only two are made at once, and the rest wait here, where they hold neither. One snapshot keeps
 // the whole reply true of one moment.
-fn show_wanted(client: GameClient, deal: Name, asked: Asked) -> Wanted {
+fn show_wanted(client: GameClient, deal: Name, asked: Asked) -> http.Response {
   var unused = ()
   slots.run_when_free("lists", () => 2, 2m, () => db.long_snapshot(edit unused, (tx, _) => {
     explorer = access.begin_list(edit tx, client, deal)
-    serving.yielding(() => find_wanted(edit tx, explorer, asked.limit else 100))
+
+    // Other calls on this core mustn't wait for the search, or for a long reply to be written out.
+    serving.yielding(() => {
+      http.json(200, json.encode(find_wanted(edit tx, explorer, asked.limit else 100)))
+    })
   })) else fail error.new(429, "Too many lists are waiting.", code: "busy")
 }
 
