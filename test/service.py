@@ -26,6 +26,12 @@ class Server:
         assert reply.status == status, f"{method} {path}: {reply.status} {text[:300]}"
         return json.loads(text)
 
+    def reply_size(self, token, path):
+        """Reads a reply without parsing it, which would hold up the script's other threads."""
+        request = urllib.request.Request(self.url + path, headers={"authorization": f"Bearer {token}"})
+        with urllib.request.urlopen(request, timeout=330) as reply:
+            return sum(len(chunk) for chunk in iter(lambda: reply.read(1 << 20), b""))
+
     def is_ready(self):
         try:
             return urllib.request.urlopen(self.url + "/healthz").status == 200
