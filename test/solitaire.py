@@ -2,7 +2,8 @@
 """Players explore a small Klondike together, through two copies of the server.
 
 Everything that they're told is checked against the game's own rules. They follow the suggestions
-until nothing is unknown, and each review then has to name the right move.
+until nothing is unknown, and each review then has to name the right move. At other deals the
+players only give up, and their client settles every review by exploring what it's listed.
 """
 import functools
 import random
@@ -77,6 +78,13 @@ def states_along(start, moves):
     return states
 
 
+def upload(server, client, name, states):
+    server.upload(client, name, [
+        position(str(state), {move: str(to) for move, to in legal_moves(state).items()}, is_win(state))
+        for state in states
+    ])
+
+
 def wander(server, client, name, start, moves, rng):
     """Plays `moves` and then some at random, uploads what it saw, and returns all that it played."""
     moves, states = list(moves), states_along(start, moves)
@@ -84,21 +92,25 @@ def wander(server, client, name, start, moves, rng):
         if legal_moves(states[-1]):
             moves.append(rng.choice(sorted(legal_moves(states[-1]))))
             states.append(legal_moves(states[-1])[moves[-1]])
-    server.upload(client, name, [
-        position(str(state), {move: str(to) for move, to in legal_moves(state).items()}, is_win(state))
-        for state in states
-    ])
+    upload(server, client, name, states)
     return moves
+
+
+def give_up(server, client, seed, number, rng):
+    """Adds a player who plays a while and gives up. Returns their token and their moves."""
+    name, start = f"klondike-{seed}", deal(seed)
+    player = server.add_player(client, f"player-{number}")
+    server.call(client, "PUT", f"/deals/{name}", {"start": str(start)})
+    moves = wander(server, client, name, start, [], rng)
+    server.call(player, "PUT", f"/deals/{name}/attempts/1", {"moves": moves, "give_up": True})
+    return player, moves
 
 
 def commute(server, client, seed, number):
     """Returns whether the player had a move that lost."""
     rng, name, start = random.Random(number), f"klondike-{seed}", deal(seed)
-    player = server.add_player(client, f"player-{number}")
-    server.call(client, "PUT", f"/deals/{name}", {"start": str(start)})
-    moves = wander(server, client, name, start, [], rng)
+    player, moves = give_up(server, client, seed, number, rng)
     states = states_along(start, moves)
-    server.call(player, "PUT", f"/deals/{name}/attempts/1", {"moves": moves, "give_up": True})
 
     while True:
         review = server.call(player, "GET", f"/deals/{name}/attempts/1/review")
@@ -111,9 +123,36 @@ def commute(server, client, seed, number):
             break
         wander(server, client, name, start, moves[:unknown["after_moves"]] + unknown["worth_trying"], rng)
 
+    return check_settled(review, states, moves)
+
+
+def explore_overnight(server, client, seed):
+    """Returns how many of the deal's players had a move that lost."""
+    name, start = f"klondike-{seed}", deal(seed)
+    games = [give_up(server, client, seed, f"{seed}-{i}", random.Random(i)) for i in range(4)]
+    while (wanted := server.call(client, "GET", f"/deals/{name}/wanted?limit=1000"))["positions"]:
+        states = [states_along(start, listed["moves"])[-1] for listed in wanted["positions"]]
+        assert [str(state) for state in states] == [listed["position"] for listed in wanted["positions"]]
+        upload(server, client, name, states)
+
+    assert wanted == {"unsettled": 0, "has_room": True, "positions": []}
+    return sum(
+        check_settled(server.call(player, "GET", f"/deals/{name}/attempts/1/review"), states_along(start, moves), moves)
+        for player, moves in games
+    )
+
+
+def check_settled(review, states, moves):
+    """Returns whether the attempt had a move that lost."""
     slips = [n for n in range(1, len(states)) if can_win(states[n - 1]) and not can_win(states[n])]
     expected = {"number": slips[0], "name": moves[slips[0] - 1]} if slips else None
     assert review.get("losing_move") == expected, review
+    assert review["outcome"] == (
+        "won" if is_win(states[-1]) else
+        "still_winnable" if can_win(states[-1]) else
+        "slipped" if slips else
+        "never_winnable"
+    ), review
     return bool(slips)
 
 
@@ -125,4 +164,9 @@ with running(0) as first, running(1) as second, ThreadPoolExecutor(8) as pool:
     ]
     slipped = sum(game.result() for game in games)
     print(f"{slipped} of {len(games)} games had a move that lost")
+    assert slipped > 0
+
+    nights = [pool.submit(explore_overnight, [first, second][seed % 2], client, seed) for seed in range(20, 32)]
+    slipped = sum(night.result() for night in nights)
+    print(f"exploring what was listed found the move that lost {slipped} games")
     assert slipped > 0
