@@ -35,7 +35,7 @@ spec fn is_right(id: PositionId, position: Explored, stored: Rows, changed: Rows
 
 // Just the explored positions have rows, and each is right. That's true of a new deal, which has
 // neither.
-spec fn is_solved(deal: Positions, rows: Rows) -> Bool {
+pub spec fn is_solved(deal: Positions, rows: Rows) -> Bool {
   (every id, _ in rows { deal.has(id) })
     and every id, position in deal { is_right(id, position, rows, Rows()) }
 }
@@ -89,6 +89,41 @@ pub proof fn upload_keeps_deal_solved(
       prove every to in position.targets { saved.get(to) == rows.get(to) }
     }
   }
+}
+
+// ## One move
+
+// An attempt is winnable, then unknown, and then lost, since no move goes the other way. A review's
+// outcome and the search for an attempt's question both count on that.
+pub proof fn no_move_improves_a_verdict(
+  deal: Positions,
+  rows: Rows,
+  from: PositionId,
+  to: PositionId,
+) {
+  require is_solved(deal, rows), deal.has(from), deal[from].targets.has(to), deal.has(to)
+  claim rows[from].verdict is :winnable
+    or rows[to].verdict == rows[from].verdict
+    or rows[to].verdict is :lost
+
+  prove is_right(from, deal[from], rows, Rows())
+}
+
+// An unknown position isn't a win. Its best move leads to one that's unexplored, or else is unknown
+// and a step nearer to that.
+pub proof fn unknown_leads_on(deal: Positions, rows: Rows, id: PositionId) {
+  require is_solved(deal, rows), rows.get(id)?.verdict is some(:unknown)
+  claim deal.has(id) and not deal[id].is_win
+  claim rows[id].best_move is some(number)
+    and deal[id].targets.get(number) is some(to)
+    and (not deal.has(to)
+      or (rows.get(to) is some(next)
+        and next.verdict is :unknown
+        and next.steps is some(left)
+        and rows[id].steps is some(steps)
+        and left == steps - 1))
+
+  prove is_right(id, deal[id], rows, Rows())
 }
 
 // ## Whole lines of play

@@ -64,10 +64,27 @@ pub Outcome is Json
 
 // Sums up an attempt. `verdicts` has the start's, and then the one after each move.
 pub fn outcome(verdicts: [Verdict], ends_at_win: Bool) -> Outcome {
+  claim (result is :won) == ends_at_win
+
+  // Each of the others is given exactly when it's true, so no attempt fits two of them, or none.
+  claim if not ends_at_win and not verdicts.is_empty() and never_improves(verdicts) {
+    (result is :still_winnable) == (verdicts.last() is some(:winnable))
+      and (result is :slipped) == (losing_move(verdicts) is not none)
+      and (result is :never_winnable) == (verdicts.first() is some(:lost))
+      and (result is :unsettled) == verdicts.has(:unknown)
+  }
+
   if ends_at_win { return :won }
   if verdicts.has(:unknown) { return :unsettled }
   if verdicts.last() is some(:winnable) { return :still_winnable }
   if verdicts.first() is some(:lost) { :never_winnable } else { :slipped }
+}
+
+// That's so of any attempt, by `affected.no_move_improves_a_verdict`.
+spec fn never_improves(verdicts: [Verdict]) -> Bool {
+  every at, later in verdicts {
+    every earlier in verdicts[..at] { earlier is :winnable or later == earlier or later is :lost }
+  }
 }
 
 expect outcome([:winnable, :winnable], ends_at_win: true) == :won
