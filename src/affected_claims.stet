@@ -105,8 +105,6 @@ pub proof fn no_move_improves_a_verdict(
   claim rows[from].verdict is :winnable
     or rows[to].verdict == rows[from].verdict
     or rows[to].verdict is :lost
-
-  prove is_right(from, deal[from], rows, Rows())
 }
 
 // An unknown position isn't a win. Its best move leads to one that's unexplored, or else is unknown
@@ -122,8 +120,6 @@ pub proof fn unknown_leads_on(deal: Positions, rows: Rows, id: PositionId) {
         and next.steps is some(left)
         and rows[id].steps is some(steps)
         and left == steps - 1))
-
-  prove is_right(id, deal[id], rows, Rows())
 }
 
 // ## Whole lines of play

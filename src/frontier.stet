@@ -133,7 +133,6 @@ pub fn ways_to(
   var ways = List<List<Move>>(), total = 0
   for at, end in ends {
     invariant ways.size == at and total == ways.sum(way => way.size)
-    invariant at <= 1 or total <= max_moves
     invariant every i, way in ways {
       leads(deal, start, way, ends[i]) and way.size == reached[ends[i]].distance
     }

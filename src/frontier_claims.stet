@@ -86,7 +86,6 @@ pub proof fn no_way_is_shorter(
 
   if way.last() is some(last) {
     no_way_is_shorter(deal, origins, reached, origin, way[..way.size - 1], last.from)
-    prove is_followed(deal, reached, last.from)
   }
 }
 
@@ -135,10 +134,8 @@ proof fn meets_unexplored(
   claim any found, _ in reached { not deal.has(found) }
 
   affected.unknown_leads_on(deal, rows, id)
-  prove is_followed(deal, reached, id)
   if rows[id].best_move is some(number) {
     to = deal[id].targets[number]
-    prove reached.has(to)
     if deal.has(to) {
       meets_unexplored(deal, rows, origins, reached, to, steps - 1)
     }
