@@ -1208,12 +1208,12 @@ test "after each upload, each client's list is right for its own players' ended 
 
 // ## Beside slow uploads
 
-// For 20 s, any call that needs what's locked is held up, as it would be by a large deal.
-fn hold(lock: sql.Statement) {
+// For that long, any call that needs what's locked is held up, as it would be by a large deal.
+fn hold(lock: sql.Statement, span: Duration = 20s) {
   with db.Pool = db.new_pool(), db.Db = test_db.of_scene() {
     db.bulk_transaction(tx => {
       _ = tx.execute_and_count(lock)
-      _ = tasks.sleep(20s)
+      _ = tasks.sleep(span)
     })
   }
 }
@@ -1441,6 +1441,22 @@ test "a list that's waiting its turn is refused if its token is replaced" {
       beside_slow_lists(() => tasks.map_index(3, _ => ask(app)), () => { _ = add_client("app") })
 
     expect replies.map(reply => reply.status()).sorted() == [200, 200, 401]
+  })
+}
+
+test "a list that waits 2 minutes for its turn is told to come back, and slow ones finish" {
+  with_server(() => {
+    (_, app) = player_of("a b")
+    (_, replies) = tasks.all(
+      () => hold("lock table outlook in access exclusive mode", 3m),
+      () => {
+        _ = tasks.sleep(1s)
+        tasks.map_index(3, _ => ask(app.with_timeout(5m)))
+      },
+    )
+
+    expect replies.map(reply => reply.status()).sorted() == [200, 200, 429]
+    expect replies.any(reply => reply.contains("busy"))
   })
 }
 
