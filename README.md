@@ -42,6 +42,7 @@ The last call answers:
 | Client | `POST /players/:name/token` | Adds one of its players, or replaces their token |
 | Client | `PUT /deals/:deal` | Announces a deal and its `start` |
 | Client | `POST /deals/:deal/positions` | Uploads `positions`, all or none, and says how many were `added` |
+| Client | `GET /deals/:deal/wanted?limit=N` | Lists the positions to explore, so that its players' reviews get settled |
 | Any of the three | `GET /deals/:deal` | Shows its `name` and `start` |
 | Player | `PUT /deals/:deal/attempts/:number` | Saves all the `moves` played so far, and may `give_up`. The `state` is then `playing`, `won`, `stuck` or `gave_up` |
 | Player | `GET /deals/:deal/attempts/:number` | Shows its `state` and `moves` |
@@ -74,12 +75,47 @@ An error is `{"error": "…"}`, and these have a `code` too:
 | 422 | `illegal_move` |
 | 429 | `busy` |
 
+## Exploring for your players
+People almost never exhaust what a position can reach, so most reviews stay `unsettled` until a game client explores for them, as it might overnight. Going on from the example above, Ann gives up at another deal:
+
+    call $app PUT /deals/tuesday '{"start": "a"}'
+    call $app POST /deals/tuesday/positions '{"positions": [
+      {"label": "a", "is_win": false, "moves": [{"name": "left", "to": "b"}, {"name": "right", "to": "w"}]},
+      {"label": "b", "is_win": false, "moves": [{"name": "draw", "to": "u"}]},
+      {"label": "w", "is_win": true, "moves": []}]}'
+    call $ann PUT /deals/tuesday/attempts/1 '{"moves": ["left"], "give_up": true}'
+
+**Ask** where to look:
+
+    call $app GET '/deals/tuesday/wanted?limit=100'
+    # {"unsettled":1,"has_room":true,"positions":[{"position":"u","moves":["left","draw"]}]}
+
+**Explore** each position: deal the cards, play its `moves`, and list the legal moves there. Then **upload** them all together. Here, `u` turns out to be a dead end:
+
+    call $app POST /deals/tuesday/positions '{"positions": [{"label": "u", "is_win": false, "moves": []}]}'
+
+Go round again until the list is empty. Ann's review is now `slipped`, at `left`.
+
+    call $app GET /deals/tuesday/wanted
+    # {"unsettled":0,"has_room":true,"positions":[]}
+
+**Also play on from listed positions, and upload any line that wins,** with every position along it. Nearest first seldom gets as far as a win, and no move is blamed until the position before it is known to be winnable.
+
+- Only ended attempts at that deal, by the client's own players, count. `unsettled` is how many of them have that outcome.
+- Such an attempt's *question* is its last unknown position. The list has the unexplored positions that can be reached from a question, by anyone's uploaded moves. They're in order of the fewest moves from any question, and then by label, byte for byte.
+- `moves` is a shortest known way from the deal's start that doesn't go on past a win.
+- `limit` is 1 to 1,000, and 100 if it's left out or blank. The list also stops before a position that would take its `moves` over 200,000 in all, though it always gives the first.
+- Once a deal has 400,000 explored positions or 2,000,000 moves, `has_room` is false and the list is empty. Stop exploring then, since the rest of the deal's room is for players' own games.
+- Asking reserves nothing, so two who ask may be given the same positions.
+
 ## Limits
 A label has up to 512 bytes, and any name up to 100. An upload has up to 4 MiB, and a deal up to 500,000 explored positions and 2,500,000 moves. A player has attempts 1 to 1,000 at each deal, each of up to 10,000 moves and 2 MiB.
 
 Uploads to one deal take turns, and one that waits 2 minutes for that gets `busy`. All uploads together use at most half of a copy's connections to the database (`SQL_POOL`, 16), so it works on 7 deals at once.
 
 An upload solves again only the positions that can reach it. A game of 100 positions takes about 0.1 s. In the worst case, where a full deal is one great loop, an upload takes about 15 s, or 50 s if it changes every verdict.
+
+A list that isn't empty reads its whole deal. On the largest that has room, with 399,999 explored positions, 1,999,999 moves and the longest labels and names, it takes 6 to 10 s and about 250 MB. Each 100,000 ended attempts add about 2 s. A copy makes two lists at once, and one that waits 2 minutes for its turn gets `busy`. Keep `SQL_POOL` at 5 or more, or lists and uploads together can leave no connection for players.
 
 ## What's proved, and what isn't
 No proof sees what a SQL statement does, so each of these starts from the rows that were read, and ends with the values to save or send.
@@ -92,10 +128,19 @@ No proof sees what a SQL statement does, so each of these starts from the rows t
 
 These take on trust that the SQL saves the new positions, loads all that can reach one with the verdicts around them, and saves the answer, with no other upload in between. That's only tested. So are the query that follows the recorded moves for a hint, and that the solver finishes.
 
+**Proved of a list** (src/frontier.stet and src/frontier_claims.stet):
+- The positions that it's chosen from are unexplored, can be reached from a question, and are there once each. One is left out of those only if `limit` others are nearer.
+- Each way is legal, leads from the start to its position, and doesn't go on past a win. No such way is shorter.
+- The ways stop just before the one that would take them over the most moves allowed, and the first is always given.
+- If a question is saved as unknown, there's at least one position to choose from.
+
+SQL finds the questions, checks for room, makes the last cut by distance and label, and names the moves. Those are only tested, as are the 200,000 itself and that the searches finish.
+
 **Also proved:**
 - An upload's new positions are passed on to be saved, once each and as they were sent. One that contradicts what's known, or the same upload, is refused, and that check refuses nothing else but a repeated move name. Spotting a repeated name, ignoring the order of a position's moves, and the quotas are only tested.
 - Positions, moves and verdicts are opened for writing only in a transaction that has asked for the deal's lock. That the lock keeps two copies of the server apart is tested.
 - A review picks the attempt's last winnable, first unknown and first lost positions, and blames a move exactly when one goes from a winnable position to a lost one. Putting those in the reply is only tested.
+- No move leads to a better verdict. Given that, a review has each outcome exactly when the table above says so. Reading its verdicts and whether it was won is only tested.
 - An attempt is `won` at a win, `stuck` at any other position with no legal move, and otherwise `gave_up` or `playing`, as the player asked.
 - Until an attempt ends, a win looks just like a dead end: the check of its moves gives the same state, or the same refusal word for word.
 
@@ -104,11 +149,12 @@ These take on trust that the SQL saves the new positions, loads all that can rea
 - A position is explored once, and gets its moves in that transaction. None is added, changed or removed later.
 - An attempt that has ended is never changed, and none is removed.
 
-**Checked by the compiler:** a player's route can read verdicts only after the check that opens hints, and only a game client's can add positions. That those checks let in the right callers is tested.
+**Checked by the compiler:** a player's route can read verdicts only after the check that opens hints, and only a game client's can add positions. Only a game client's list reads several players' attempts. That those checks let in the right callers is tested.
 
 **Only tested:**
 - After each upload of a random deal, every hint and review agrees with a plain forward search, and each list of moves is played through to its end.
+- So does each client's list, which attempts still in play and other clients' players don't change. A position has the same way in every list, and a list that an upload lands in is true of the deal before it or after it.
 - A player whose hints are closed gets the same bytes from every route, whether a position is a win or a dead end. Nothing beyond a win is read for them, which is checked on every call, and test/timing.py compares the time of that refusal. Other timing isn't compared. They can still learn which moves are legal, and which positions have been uploaded.
 - Uploads survive crashes and races, through one copy of the server or two, and players are kept apart.
-- No other route waits for uploads, and a call that's waiting its turn is refused once its token is replaced.
-- test/solitaire.py has 160 players explore a small Klondike through two copies of the server, and checks their reviews against the game's rules. test/largest.py and slow/full_deal.py try the limits, and test/growth.py checks that a player's calls cost in step with their moves.
+- No other route waits for uploads, no player's call waits for lists, and a call that's waiting its turn is refused once its token is replaced.
+- test/solitaire.py has 160 players explore a small Klondike through two copies of the server, and checks their reviews against the game's rules. It also has a client settle reviews from its lists. test/largest.py, slow/full_deal.py and slow/largest_list.py try the limits, test/lists.py times a player beside many lists, and test/growth.py checks that a player's calls cost in step with their moves.
