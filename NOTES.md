@@ -1,7 +1,7 @@
 # Notes
 
 ## Open questions
-None.
+- What should a player's list of attempts show while all of them are still in play? The ticket gives every attempt an `outcome`, but rule 4 forbids that until one has ended. For now those attempts are listed with no `outcome` or `losing_move`. The other choice is 403 `hints_withheld`, as for a review, but then a new phone couldn't find the game in play.
 
 ## Rules that must always hold
 1. I'm never told that a position is lost unless everything that I could reach from it has been fully explored, and none of it is a win.
@@ -13,7 +13,9 @@ None.
 7. However slow or many the uploads are, nothing but another upload waits for them.
 8. Every position on my client's list is unexplored, and its moves lead to it from the start. While there's room, my list is empty only when all of my players' ended attempts are settled.
 9. Attempts still in play, and those of another client's players, make no difference to what my client is told.
-10. However slow or many the lists are, no player's call waits for them.
+10. However slow or many the clients' lists are, no player's call waits for them.
+11. My list of attempts has every attempt of mine at that deal, once each, and no others.
+12. My list of attempts never contradicts my reviews.
 
 ## Other rules
 - Labels and names are compared byte for byte, and can't hold a NUL. A label means nothing outside its deal.
@@ -30,9 +32,10 @@ None.
 - Giving up at a win, or with no legal move, counts as `won` or `stuck`.
 - Once a player's hints are open at a deal, they stay open, even during a later attempt.
 - A hint whose `position` is blank is for the start.
-- An attempt that's still in play has an `outcome` too, for its moves so far. It doesn't count toward a list.
-- A list names no player, attempt or verdict, and asking for one changes and reserves nothing. If an upload lands meanwhile, the whole reply is true of the deal either before it or after it.
-- Which of several shortest ways a list gives depends only on what's been uploaded, and never on anyone's attempts.
+- An attempt that's still in play has an `outcome` too, for its moves so far. It doesn't count toward a client's list.
+- A client's list names no player, attempt or verdict, and asking for one changes and reserves nothing. If an upload lands meanwhile, the whole reply is true of the deal either before it or after it.
+- Which of several shortest ways a client's list gives depends only on what's been uploaded, and never on anyone's attempts.
+- A player's list of attempts is true of one moment, even if an upload or a save lands meanwhile. Asking for it changes nothing, so it doesn't open hints.
 - Verdicts aren't shown to game clients or the operator. A client can issue its own players' tokens, and can infer something from its lists, so it's trusted not to peek.
 - Players' calls aren't rationed. Only their size is limited.
 - Two clients' players are different people, even under the same name. Replacing a client's token leaves its players' tokens and its uploads as they are.
