@@ -46,6 +46,7 @@ The last call answers:
 | Any of the three | `GET /deals/:deal` | Shows its `name` and `start` |
 | Player | `PUT /deals/:deal/attempts/:number` | Saves all the `moves` played so far, and may `give_up`. The `state` is then `playing`, `won`, `stuck` or `gave_up` |
 | Player | `GET /deals/:deal/attempts/:number` | Shows its `state` and `moves` |
+| Player | `GET /deals/:deal/attempts` | Lists all of their `attempts` at that deal |
 | Player | `GET /deals/:deal/hint?position=LABEL` | Gives a hint for that position, or else for the start |
 | Player | `GET /deals/:deal/attempts/:number/review` | Shows where the attempt slipped away |
 | Anyone | `GET /healthz` | Says whether the server is ready |

@@ -13,6 +13,7 @@ import ./access { Identity, Role }
 import ./accounts
 import ./database
 import ./hints
+import ./history
 import ./attempts
 import ./uploads
 import ./deals
@@ -39,6 +40,7 @@ fn add_routes(edit router: http.Router<Identity>) {
   uploads.add_routes(edit router)
   attempts.add_routes(edit router)
   hints.add_routes(edit router)
+  history.add_routes(edit router)
   wanted.add_routes(edit router)
   router.health("/healthz", () => true)
 }

@@ -955,6 +955,93 @@ test "a deal has no room to explore at 400,000 positions or 2,000,000 moves, but
   })
 }
 
+// ## A player's list of attempts
+
+fn history_of(player: TestClient, deal: Str = "daily") -> Reply {
+  player.get("/deals/{deal}/attempts")
+}
+
+const no_attempts: Str = `{"attempts":[]}`
+
+data SeenSummary is Json { number: Int, state: Text, move_count: Int }
+data SeenHistory is Json { attempts: List<SeenSummary> }
+
+fn summaries(reply: Reply) -> List<SeenSummary> {
+  json.decode_strict<SeenHistory>(reply.body).attempts
+}
+
+// Returns something like ["2 stuck 2"], for attempt 2, which is stuck after 2 moves.
+fn at_a_glance(player: TestClient, deal: Str = "daily") -> List<Text> {
+  summaries(history_of(player, deal)).map(seen => "{seen.number} {seen.state} {seen.move_count}")
+}
+
+// Returns Ann and her client, at a deal that's won to the right, and hangs on u to the left.
+fn player_who_can_wait() -> (TestClient, TestClient) {
+  app = client_with_deal()
+  upload_named(app, "a left:b right:w wait:a, b x:c y:u, c, w!")
+  (add_player(app, "ann"), app)
+}
+
+fn play_three_games(player: TestClient) {
+  _ = play(player, "right", number: 10)
+  _ = play(player, "left x", number: 2)
+  _ = play(player, "wait wait", give_up: true, number: 7)
+}
+
+const three_games: List<Text> = ["2 stuck 2", "7 gave_up 2", "10 won 1"]
+
+test "only a player has a list of attempts, and only at a deal that exists" {
+  with_server(() => {
+    (ann, app) = player_who_can_wait()
+    expect history_of(ann).status() == 200 and history_of(ann).body == no_attempts
+    expect history_of(app).status() == 403 and history_of(operator()).status() == 403
+    expect history_of(anonymous()).status() == 401
+    missing = history_of(ann, deal: "other")
+    expect missing.status() == 404 and missing.text_at("code") == "no_such_deal"
+  })
+}
+
+test "a player's attempts are listed lowest number first, whatever order they were saved in" {
+  with_server(() => {
+    (ann, _) = player_who_can_wait()
+    play_three_games(ann)
+    expect history_of(ann).body
+      == `{"attempts":[{"number":2,"state":"stuck","move_count":2},`
+        + `{"number":7,"state":"gave_up","move_count":2},`
+        + `{"number":10,"state":"won","move_count":1}]}`
+  })
+}
+
+test "an attempt that's still in play is listed once, as it was last saved" {
+  with_server(() => {
+    (ann, _) = player_who_can_wait()
+    play_three_games(ann)
+    for (moves, shown) in [("wait left", "3 playing 2"), ("wait", "3 playing 1")] {
+      _ = play(ann, moves, number: 3)
+      expect at_a_glance(ann) == [three_games[0], shown, three_games[1], three_games[2]]
+    }
+  })
+}
+
+test "a player's list has no attempt of another player's, or at another deal" {
+  with_server(() => {
+    (ann, app) = player_who_can_wait()
+    play_three_games(ann)
+    bob = add_player(app, "bob")
+    _ = play(bob, "", give_up: true, number: 2)
+    expect at_a_glance(bob) == ["2 gave_up 0"]
+
+    _ = app.put("/deals/other", `{"start":"a"}`)
+    _ = upload(app, "a a", deal: "other")
+    _ = ann.put("/deals/other/attempts/1", `{"moves":[],"give_up":true}`)
+    expect at_a_glance(ann, deal: "other") == ["1 gave_up 0"]
+    expect at_a_glance(ann) == three_games
+
+    other_ann = add_player(add_client("rival"), "ann")
+    for deal in ["daily", "other"] { expect history_of(other_ann, deal).body == no_attempts }
+  })
+}
+
 // ## Replies against a model
 
 // What's been uploaded to a deal, by label. The model knows nothing else.
