@@ -191,8 +191,8 @@ Attempts is tables.OfMember {
 
 pub fn own_attempts(player: Player) -> sql.Writable<Attempts> { Attempts.writable(player.owner) }
 
-data PlayersTrail is Row { player_id: Int, position_ids: List<PositionId> }
-pub data Trail is Row { position_ids: List<PositionId> }
+data PlayersTrail is Row { player_id: Int, number: Int, position_ids: List<PositionId> }
+pub data Trail is Row { number: Int, position_ids: List<PositionId> }
 
 // The positions that each of the client's own players' ended attempts at the deal went through.
 // `offset 0` keeps it a lookup for each player, where a join might scan every deal's attempts.
@@ -201,8 +201,8 @@ pub fn ended_attempts(explorer: Explorer) -> sql.Rows<Trail> {
     "deal_id = {explorer.deal.id} and state <> 'playing'"
   )
   """
-    select mine.position_ids from {own_players(explorer.client)} p,
-      lateral (select a.position_ids from {ended} a where a.player_id = p.id offset 0) mine
+    select mine.number, mine.position_ids from {own_players(explorer.client)} p,
+      lateral (select a.number, a.position_ids from {ended} a where a.player_id = p.id offset 0) mine
     """
 }
 

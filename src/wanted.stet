@@ -12,6 +12,7 @@ import ./affected { Explored, Positions }
 import ./frontier { Candidate }
 import ./names { Name }
 import ./solver { Move, PositionId }
+import ./trails
 
 // Lists stop at these, which leaves the rest of a deal's quotas to players' own games.
 const room_for_explored = 400_000
@@ -69,28 +70,12 @@ fn has_room_to_explore(edit tx: Tx, explorer: Explorer) -> Bool {
 // A position that's the last unknown one of this many attempts.
 data Question is Row { id: PositionId, attempts: Int }
 
-// A move never improves a verdict, so an attempt is winnable, then unknown, and then lost. A binary
-// search finds its last position that isn't lost, which is its question if it has one. That's at
-// place `low` or later, and `high` or earlier. `[:]` unpacks a long attempt once, and not at each
-// step.
+// If an attempt has a question, that's its last position that isn't lost.
 fn load_questions(edit tx: Tx, explorer: Explorer) -> List<Question> {
   outlooks = access.outlooks_for_list(explorer)
   tx.all<Question>("""
     select last.id, count(*) as attempts
-    from (select a.position_ids[:] as ids from {access.ended_attempts(explorer)} a offset 0) trail,
-      lateral (
-        with recursive search (low, high) as (
-          select 1, cardinality(trail.ids)
-          union all
-          select case when probe.is_lost then s.low else probe.place end,
-            case when probe.is_lost then probe.place - 1 else s.high end
-          from search s, lateral (
-            select (s.low + s.high + 1) / 2 as place, (
-              select o.verdict = 'lost' from {outlooks} o
-              where o.position_id = trail.ids[(s.low + s.high + 1) / 2]) as is_lost
-            offset 0) probe
-          where s.low < s.high)
-        select trail.ids[low] as id from search where low = high) last
+    from {trails.last_not_lost(access.ended_attempts(explorer), outlooks)} last
     where (select o.verdict from {outlooks} o where o.position_id = last.id) = 'unknown'
     group by last.id
     """)
