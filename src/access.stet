@@ -224,18 +224,18 @@ pub fn outlooks_for_list(_: Explorer) -> sql.Rows<Outlooks> { Outlooks.rows().re
 // The caller has finished an attempt at this deal, or given one up.
 pub check HintsOpen { deal_id: Int }
 
-pub fn open_hints(edit tx: Tx, player: Player, deal: Deal) -> HintsOpen {
-  ended = tx.one<Int>("""
+pub fn hints_if_open(edit tx: Tx, player: Player, deal: Deal) -> HintsOpen? {
+  _ = try tx.one<Int>("""
     select number from {own_attempts(player)} where deal_id = {deal.id} and state <> 'playing' limit 1
     """)
-  if ended is none {
-    fail error.forbidden(
-      "Finish an attempt at this deal first, or give up.",
-      code: "hints_withheld",
-    )
-  }
-
   HintsOpen { deal_id: deal.id }
+}
+
+pub fn open_hints(edit tx: Tx, player: Player, deal: Deal) -> HintsOpen {
+  hints_if_open(edit tx, player, deal) else fail error.forbidden(
+    "Finish an attempt at this deal first, or give up.",
+    code: "hints_withheld",
+  )
 }
 
 pub fn outlooks(open: HintsOpen) -> sql.Rows<Outlooks> {

@@ -42,7 +42,7 @@ fn show_hint(player: Player, edit tx: Tx, deal: Name, asked: Asked) -> Hint {
 }
 
 data Milestone is Json { after_moves: Int, hint: format.Flat<Hint> }
-data LosingMove is Json { number: Int, name: Text }
+pub data LosingMove is Json { number: Int, name: Text }
 
 data Review is Json {
   outcome: Outcome,

@@ -578,7 +578,7 @@ fn play_beside_secret(edit worlds: two_worlds.Worlds, graph: Str) {
 
   // She goes down each line, legal or not, and on past its end. Only stopping at c would end it.
   for line in ["", "ab", "ab ba", "ad", "ad dd", "ad dx", "ab bc ca", "ab bc ca ab bc"] {
-    _ = (play(ann, line), ann.get("/deals/daily/attempts/1"), review(ann))
+    _ = (play(ann, line), ann.get("/deals/daily/attempts/1"), review(ann), history_of(ann))
     _ = (play(ann, "{line} zz"), play(ann, "{line} zz", give_up: true))
   }
 
@@ -963,16 +963,28 @@ fn history_of(player: TestClient, deal: Str = "daily") -> Reply {
 
 const no_attempts: Str = `{"attempts":[]}`
 
-data SeenSummary is Json { number: Int, state: Text, move_count: Int }
+data SeenSummary is Json {
+  number: Int,
+  state: Text,
+  move_count: Int,
+  outcome: Text?,
+  losing_move: SeenMove?,
+}
+
 data SeenHistory is Json { attempts: List<SeenSummary> }
 
 fn summaries(reply: Reply) -> List<SeenSummary> {
   json.decode_strict<SeenHistory>(reply.body).attempts
 }
 
-// Returns something like ["2 stuck 2"], for attempt 2, which is stuck after 2 moves.
+// In "7 stuck 2 slipped at 1 left", attempt 7 is stuck after 2 moves, and its first one lost.
 fn at_a_glance(player: TestClient, deal: Str = "daily") -> List<Text> {
-  summaries(history_of(player, deal)).map(seen => "{seen.number} {seen.state} {seen.move_count}")
+  summaries(history_of(player, deal)).map(seen => {
+    var line = "{seen.number} {seen.state} {seen.move_count}"
+    if seen.outcome is some(outcome) { line.add(" {outcome}") }
+    if seen.losing_move is some(move) { line.add(" at {move.number} {move.name}") }
+    line
+  })
 }
 
 // Returns Ann and her client, at a deal that's won to the right, and hangs on u to the left.
@@ -988,7 +1000,11 @@ fn play_three_games(player: TestClient) {
   _ = play(player, "wait wait", give_up: true, number: 7)
 }
 
-const three_games: List<Text> = ["2 stuck 2", "7 gave_up 2", "10 won 1"]
+const three_games: List<Text> = [
+  "2 stuck 2 unsettled",
+  "7 gave_up 2 still_winnable",
+  "10 won 1 won",
+]
 
 test "only a player has a list of attempts, and only at a deal that exists" {
   with_server(() => {
@@ -1006,9 +1022,44 @@ test "a player's attempts are listed lowest number first, whatever order they we
     (ann, _) = player_who_can_wait()
     play_three_games(ann)
     expect history_of(ann).body
-      == `{"attempts":[{"number":2,"state":"stuck","move_count":2},`
-        + `{"number":7,"state":"gave_up","move_count":2},`
-        + `{"number":10,"state":"won","move_count":1}]}`
+      == `{"attempts":[{"number":2,"state":"stuck","move_count":2,"outcome":"unsettled"},`
+        + `{"number":7,"state":"gave_up","move_count":2,"outcome":"still_winnable"},`
+        + `{"number":10,"state":"won","move_count":1,"outcome":"won"}]}`
+  })
+}
+
+test "a player's list sharpens as others explore, until it names the move that lost" {
+  with_server(() => {
+    (ann, app) = player_who_can_wait()
+    play_three_games(ann)
+    (last, blamed) = each(("u", `{"number":1,"name":"left"}`), ("u!", `{"number":2,"name":"x"}`))
+    upload_named(app, last)
+    expect history_of(ann).json_at("attempts.0")
+      == `{"number":2,"state":"stuck","move_count":2,"outcome":"slipped","losing_move":`
+        + blamed
+        + "}"
+    expect at_a_glance(ann)[1..] == three_games[1..]
+  })
+}
+
+test "a player's list has no outcomes until they've ended an attempt at that deal" {
+  with_server(() => {
+    (ann, app) = player_who_can_wait()
+    upload_named(app, "u")
+    _ = app.put("/deals/other", `{"start":"a"}`)
+    _ = upload(app, "a!", deal: "other")
+    expect ann.put("/deals/other/attempts/1", `{"moves":[]}`).text_at("state") == "won"
+    expect play(add_player(app, "bob"), "right").text_at("state") == "won"
+
+    _ = (play(ann, "wait"), play(ann, "left", number: 2))
+    expect history_of(ann).body
+      == `{"attempts":[{"number":1,"state":"playing","move_count":1},`
+        + `{"number":2,"state":"playing","move_count":1}]}`
+    expect review(ann).text_at("code") == "hints_withheld"
+
+    (moves, give_up) = each(("right", false), ("left x", false), ("", true))
+    _ = play(ann, moves, give_up, number: 3)
+    expect at_a_glance(ann)[..2] == ["1 playing 1 still_winnable", "2 playing 1 slipped at 1 left"]
   })
 }
 
@@ -1016,7 +1067,10 @@ test "an attempt that's still in play is listed once, as it was last saved" {
   with_server(() => {
     (ann, _) = player_who_can_wait()
     play_three_games(ann)
-    for (moves, shown) in [("wait left", "3 playing 2"), ("wait", "3 playing 1")] {
+    for (moves, shown) in [
+      ("wait left", "3 playing 2 unsettled"),
+      ("wait", "3 playing 1 still_winnable"),
+    ] {
       _ = play(ann, moves, number: 3)
       expect at_a_glance(ann) == [three_games[0], shown, three_games[1], three_games[2]]
     }
@@ -1029,16 +1083,28 @@ test "a player's list has no attempt of another player's, or at another deal" {
     play_three_games(ann)
     bob = add_player(app, "bob")
     _ = play(bob, "", give_up: true, number: 2)
-    expect at_a_glance(bob) == ["2 gave_up 0"]
+    expect at_a_glance(bob) == ["2 gave_up 0 still_winnable"]
 
     _ = app.put("/deals/other", `{"start":"a"}`)
     _ = upload(app, "a a", deal: "other")
     _ = ann.put("/deals/other/attempts/1", `{"moves":[],"give_up":true}`)
-    expect at_a_glance(ann, deal: "other") == ["1 gave_up 0"]
+    expect at_a_glance(ann, deal: "other") == ["1 gave_up 0 never_winnable"]
     expect at_a_glance(ann) == three_games
 
     other_ann = add_player(add_client("rival"), "ann")
     for deal in ["daily", "other"] { expect history_of(other_ann, deal).body == no_attempts }
+  })
+}
+
+test "a player's list has all 1,000 attempts, each with its own losing move" {
+  set_time_limit(120s)
+  with_server(() => {
+    (_, app) = player_who_can_wait()
+    upload_named(app, "u")
+    cy = add_player(app, "cy")
+    for n in 1..=1_000 { _ = play(cy, "wait ".repeat(n) + "left x", number: n) }
+    expect at_a_glance(cy)
+      == List.filled_by(1_000, i => "{i + 1} stuck {i + 3} slipped at {i + 2} left")
   })
 }
 
