@@ -1096,6 +1096,42 @@ test "a player's list has no attempt of another player's, or at another deal" {
   })
 }
 
+test "a listed attempt has its review's outcome, wherever on it the verdicts change" {
+  with_server(() => {
+    // An attempt can stay for as long as it likes at a, which is winnable, at b, which is unknown,
+    // and at c, which is lost.
+    (ann, _) = player_of("a a b c w, b b c x, c c, w!")
+    var number = 0
+    for winnable in 0..5 {
+      for unknown in 0..3 {
+        for lost in 0..4 {
+          labels = ("a".repeat(winnable + 1) + "b".repeat(unknown) + "c".repeat(lost)).char_list()
+          moves = List.filled_by(labels.size - 1, i => "{labels[i]}{labels[i + 1]}")
+          number += 1
+          _ = play(ann, moves.join(" "), give_up: true, number: number)
+        }
+      }
+    }
+
+    all = summaries(history_of(ann))
+    expect all.size == number
+    for seen in all {
+      reviewed = json.decode_strict<SeenReview>(review(ann, seen.number).body)
+      expect seen.outcome == some(reviewed.outcome) and seen.losing_move == reviewed.losing_move
+    }
+  })
+}
+
+test "a player's list names the move that was played, where two lead to the same position" {
+  with_server(() => {
+    app = client_with_deal()
+    upload_named(app, "a one:b two:b win:w, b, w!")
+    ann = add_player(app, "ann")
+    _ = (play(ann, "two"), play(ann, "one", number: 2), play(add_player(app, "bob"), "one"))
+    expect at_a_glance(ann) == ["1 stuck 1 slipped at 1 two", "2 stuck 1 slipped at 1 one"]
+  })
+}
+
 test "a player's list has all 1,000 attempts, each with its own losing move" {
   set_time_limit(120s)
   with_server(() => {
@@ -1276,6 +1312,58 @@ test "after each upload, every hint and review is right for all that's been uplo
   })
 }
 
+test "after each upload and save, a player's list has just their attempts, as their reviews do" {
+  set_time_limit(120s)
+  var rng = random.new(each(0..40))
+  positions = random_positions(edit rng).sorted_by(position => position.label != "a")
+  with_server(() => {
+    app = client_with_deal()
+    players = [add_player(app, "ann"), add_player(app, "bob")]
+    var pool = Pool(), saved = List.filled(2, Map<Int, (List<Text>, Text)>())
+    for position in positions {
+      sent = json.encode(Sent { positions: [position] })
+      expect app.post("/deals/daily/positions", sent).status() == 200
+      pool[position.label] = position
+
+      // A number may come up again, which replaces an attempt that's still in play.
+      (owner, number, give_up) = (rng.below(2), 7 + rng.below(6), rng.below(3) == 0)
+      (played, ending) = random_attempt(edit rng, pool)
+      _ = play(players[owner], played.join(" "), give_up, number)
+      if saved[owner].get(number) is none | some((_, "playing")) {
+        state = if ending == "gave_up" and not give_up { "playing" } else { ending }
+        saved[owner][number] = (played, state)
+      }
+
+      for i, player in players { expect_right_history(pool, player, saved[i]) }
+    }
+  })
+}
+
+// `saved` has the moves and the state of each of the player's attempts, by its number.
+fn expect_right_history(pool: Pool, player: TestClient, saved: Map<Int, (List<Text>, Text)>) {
+  has_ended_one = saved.values().any(((_, state)) => state != "playing")
+  var expected = List<SeenSummary>()
+  for number in saved.keys().sorted() {
+    (played, state) = saved[number]
+    var reviewed: SeenReview? = none
+    if has_ended_one {
+      seen = json.decode_strict<SeenReview>(review(player, number).body)
+      expect_right_review(pool, played, seen)
+      reviewed = seen
+    }
+
+    expected.push(SeenSummary {
+      number,
+      state,
+      move_count: played.size,
+      outcome: reviewed?.outcome,
+      losing_move: reviewed?.losing_move,
+    })
+  }
+
+  expect summaries(history_of(player)) == expected
+}
+
 // The fewest moves to each label that can be reached from `origins`. It tries every move again and
 // again, until nothing gets nearer.
 fn distances_from(pool: Pool, origins: [Text], passes_wins: Bool) -> Map<Text, Int> {
@@ -1451,6 +1539,7 @@ test "however many uploads are under way, to however many deals, no other route 
           (ann, "GET", "/deals/daily", "", 200),
           (ann, "PUT", "/deals/daily/attempts/2", `{"moves":[]}`, 200),
           (ann, "GET", "/deals/daily/attempts/2", "", 200),
+          (ann, "GET", "/deals/daily/attempts", "", 200),
           (ann, "GET", "/deals/daily/attempts/1/review", "", 200),
           (ann, "GET", "/deals/daily/hint", "", 200),
         ] {
@@ -1557,12 +1646,48 @@ test "a list that an upload lands in is true of the deal either before it or aft
   })
 }
 
+test "a player's list that saves land in is true of their attempts at one moment" {
+  set_time_limit(120s)
+  with_server(() => {
+    (ann, app) = player_who_can_wait()
+    upload_named(app, "u")
+    _ = play(ann, "wait wait")
+    delay = each(0..4)
+    (seen, _) = simulate(
+      only: [],
+      () => tasks.all(
+        () => {
+          for _ in 0..delay { _ = app.get("/deals/daily") }
+          at_a_glance(ann).join(", ")
+        },
+        () => (play(ann, "right", number: 2), play(ann, "left")),
+      ),
+    )
+
+    expect seen is "1 playing 2" | "1 playing 2 still_winnable, 2 won 1 won"
+      | "1 playing 1 slipped at 1 left, 2 won 1 won"
+  })
+}
+
+// Until then, the time that it takes can't depend on a verdict either.
+test "a player's list reads no verdict while their hints are closed" {
+  with_server(() => {
+    (ann, _) = player_who_can_wait()
+    _ = play(ann, "left")
+    _ = beside_lock(
+      "lock table outlook in access exclusive mode",
+      () => [],
+      () => { expect at_a_glance(ann.with_timeout(1s)) == ["1 playing 1"] },
+    )
+  })
+}
+
 // Any list is held up once it has a connection, and so is any upload.
 fn beside_slow_lists(calls: concurrent fn() -> List<Reply>, meanwhile: fn()) -> List<Reply> {
   beside_lock("lock table outlook in access exclusive mode", calls, meanwhile)
 }
 
-// A hint or a review would wait for the test's own lock, so test/lists.py tries a hint.
+// A call that reads verdicts would wait for the test's own lock, so test/lists.py tries those.
 test "however many lists are under way, and uploads too, no player's call waits for them" {
   set_time_limit(120s)
   (pool, upload_count) = (each(5, 6, 8, 16), each(0, 10))
