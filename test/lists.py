@@ -60,10 +60,11 @@ def check_lists(explored, moves):
                 sent = time.monotonic()
                 server.call(player, "PUT", "/deals/large/attempts/2", {"moves": line[:3]})
                 server.call(player, "GET", "/deals/large/hint?position=fan0")
+                server.call(player, "GET", "/deals/large/attempts")
                 slowest = max(slowest, time.monotonic() - sent)
                 time.sleep(0.02)
         took = time.monotonic() - began
-        print(f"20 lists at once: {took:.1f} s, and a player's slowest save and hint: {slowest:.2f} s", flush=True)
+        print(f"20 lists at once: {took:.1f} s, and a player's slowest round of calls: {slowest:.2f} s", flush=True)
         assert len({size.result() for size in sizes}) == 1
         assert slowest < took / 4
 
