@@ -86,3 +86,27 @@ fn with_outcome(attempt: Saved, hope: LastHope) -> Summary {
     },
   }
 }
+
+// If `hope` is what the search should find, then the list says just what a review would, though
+// that reads every verdict. `verdicts` has the start's, and then the one after each of `moves`.
+pub proof fn agrees_with_review(
+  attempt: Saved,
+  hope: LastHope,
+  moves: [Text],
+  verdicts: [Verdict],
+) {
+  require attempt.move_count == moves.size, verdicts.size == moves.size + 1
+  require turning.never_improves(verdicts)
+  require verdicts.get(hope.after_moves) == some(hope.verdict)
+  require hope.verdict is not :lost or hope.after_moves == 0
+  require every at, verdict in verdicts { at <= hope.after_moves or verdict is :lost }
+  require hope.played == moves.get(hope.after_moves)
+
+  claim with_outcome(attempt, hope).outcome
+    == some(turning.outcome(verdicts, ends_at_win: attempt.state is :won))
+  claim match with_outcome(attempt, hope).losing_move {
+    some(move) => turning.losing_move(verdicts) == some(move.number)
+      and moves.get(move.number - 1) == some(move.name)
+    none => turning.losing_move(verdicts) is none
+  }
+}

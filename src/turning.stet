@@ -81,7 +81,7 @@ pub fn outcome(verdicts: [Verdict], ends_at_win: Bool) -> Outcome {
 }
 
 // That's so of any attempt, by `affected.no_move_improves_a_verdict`.
-spec fn never_improves(verdicts: [Verdict]) -> Bool {
+pub spec fn never_improves(verdicts: [Verdict]) -> Bool {
   every at, later in verdicts {
     every earlier in verdicts[..at] { earlier is :winnable or later == earlier or later is :lost }
   }
