@@ -65,6 +65,11 @@ A **review** has a hint for each of the attempt's `last_winnable`, `first_unknow
 | `never_winnable` | The deal's start is lost |
 | `unsettled` | Some position on it is unknown |
 
+A player's **list of attempts** has each of theirs at that deal, ended or still in play, lowest number first and with no paging. Each has its `state` and `move_count`, and the `outcome` and any `losing_move` that its review has. Those two are withheld as reviews are, so they're left out while all of the attempts are `playing`.
+
+    call $ann GET /deals/monday/attempts
+    # {"attempts":[{"number":1,"state":"gave_up","move_count":2,"outcome":"slipped","losing_move":{"number":1,"name":"draw"}}]}
+
 An error is `{"error": "…"}`, and these have a `code` too:
 
 | Status | Codes |
@@ -116,7 +121,9 @@ Uploads to one deal take turns, and one that waits 2 minutes for that gets `busy
 
 An upload solves again only the positions that can reach it. A game of 100 positions takes about 0.1 s. In the worst case, where a full deal is one great loop, an upload takes about 15 s, or 50 s if it changes every verdict.
 
-A list that isn't empty reads its whole deal. On the largest that has room, with 399,999 explored positions, 1,999,999 moves and the longest labels and names, it takes 6 to 10 s and about 250 MB. Each 100,000 ended attempts add about 2 s. A copy makes two lists at once, and one that waits 2 minutes for its turn gets `busy`. Keep `SQL_POOL` at 5 or more, or lists and uploads together can leave no connection for players.
+A player's list of 1,000 attempts, each of 10,000 moves with the longest names, takes about 0.6 s. It doesn't take turns, so 20 of those at once can hold every connection, and keep other calls waiting for about 2 s.
+
+A client's list that isn't empty reads its whole deal. On the largest that has room, with 399,999 explored positions, 1,999,999 moves and the longest labels and names, it takes 6 to 10 s and about 250 MB. Each 100,000 ended attempts add about 2 s. A copy makes two lists at once, and one that waits 2 minutes for its turn gets `busy`. Keep `SQL_POOL` at 5 or more, or lists and uploads together can leave no connection for players.
 
 ## What's proved, and what isn't
 No proof sees what a SQL statement does, so each of these starts from the rows that were read, and ends with the values to save or send.
@@ -129,7 +136,7 @@ No proof sees what a SQL statement does, so each of these starts from the rows t
 
 These take on trust that the SQL saves the new positions, loads all that can reach one with the verdicts around them, and saves the answer, with no other upload in between. That's only tested. So are the query that follows the recorded moves for a hint, and that the solver finishes.
 
-**Proved of a list** (src/frontier.stet and src/frontier_claims.stet):
+**Proved of a client's list** (src/frontier.stet and src/frontier_claims.stet):
 - The positions that it's chosen from are unexplored, can be reached from a question, and are there once each. One is left out of those only if `limit` others are nearer.
 - Each way is legal, leads from the start to its position, and doesn't go on past a win. No such way is shorter.
 - The ways stop just before the one that would take them over the most moves allowed, and the first is always given.
@@ -142,6 +149,7 @@ SQL finds the questions, checks for room, makes the last cut by distance and lab
 - Positions, moves and verdicts are opened for writing only in a transaction that has asked for the deal's lock. That the lock keeps two copies of the server apart is tested.
 - A review picks the attempt's last winnable, first unknown and first lost positions, and blames a move exactly when one goes from a winnable position to a lost one. Putting those in the reply is only tested.
 - No move leads to a better verdict. Given that, a review has each outcome exactly when the table above says so. Reading its verdicts and whether it was won is only tested.
+- Given the same, and an attempt's last position that isn't lost, a player's list of attempts works out the outcome and the losing move that its review does. The SQL that finds that position and the move played there is only tested.
 - An attempt is `won` at a win, `stuck` at any other position with no legal move, and otherwise `gave_up` or `playing`, as the player asked.
 - Until an attempt ends, a win looks just like a dead end: the check of its moves gives the same state, or the same refusal word for word.
 
@@ -155,7 +163,8 @@ SQL finds the questions, checks for room, makes the last cut by distance and lab
 **Only tested:**
 - After each upload of a random deal, every hint and review agrees with a plain forward search, and each list of moves is played through to its end.
 - So does each client's list, which attempts still in play and other clients' players don't change. A position has the same way in every list, and a list that an upload lands in is true of the deal before it or after it.
+- A player's list of attempts has all of theirs at that deal and no others, and agrees with their reviews after each upload and save. One that saves land in is true of one moment, and it reads no verdict while their hints are closed.
 - A player whose hints are closed gets the same bytes from every route, whether a position is a win or a dead end. Nothing beyond a win is read for them, which is checked on every call, and test/timing.py compares the time of that refusal. Other timing isn't compared. They can still learn which moves are legal, and which positions have been uploaded.
 - Uploads survive crashes and races, through one copy of the server or two, and players are kept apart.
-- No other route waits for uploads, no player's call waits for lists, and a call that's waiting its turn is refused once its token is replaced.
-- test/solitaire.py has 160 players explore a small Klondike through two copies of the server, and checks their reviews against the game's rules. It also has a client settle reviews from its lists. test/largest.py, slow/full_deal.py and slow/largest_list.py try the limits, test/lists.py times a player beside many lists, and test/growth.py checks that a player's calls cost in step with their moves.
+- No other route waits for uploads, no player's call waits for clients' lists, and a call that's waiting its turn is refused once its token is replaced.
+- test/solitaire.py has 160 players explore a small Klondike through two copies of the server, and checks their reviews against the game's rules. It also has a client settle reviews from its lists. test/largest.py, test/history.py and the scripts in slow/ try the limits, test/lists.py times a player beside many of a client's lists, and test/growth.py checks that a player's calls cost in step with their moves.
