@@ -126,37 +126,45 @@ A player's list of 1,000 attempts, each of 10,000 moves with the longest names, 
 A client's list that isn't empty reads its whole deal. On the largest that has room, with 399,999 explored positions, 1,999,999 moves and the longest labels and names, it takes 6 to 10 s and about 250 MB. Each 100,000 ended attempts add about 2 s. A copy makes two lists at once, and one that waits 2 minutes for its turn gets `busy`. Keep `SQL_POOL` at 5 or more, or lists and uploads together can leave no connection for players.
 
 ## What's proved, and what isn't
-No proof sees what a SQL statement does, so each of these starts from the rows that were read, and ends with the values to save or send.
+The proofs cover what's worked out from the rows that were read. Three things are only tested throughout: that the SQL reads and saves the right rows, that the answers are put into each reply correctly, and that the searches finish.
 
 **Proved of a whole deal,** after any number of uploads (src/affected_claims.stet, which builds on src/solver_claims.stet):
 - No line of play from a position that's saved as lost meets a win or an unexplored position.
 - From one that's saved as winnable, the recorded moves are legal, and reach a win in the stated number of moves. From an unknown one, they reach an unexplored position.
-- No win that can be reached is missed, and no way to one is shorter.
+- A position that can reach a win is saved as winnable, and its recorded moves are a shortest way to win.
 - An upload solves only the part of the deal that can change. That gives each position the verdict and the number of moves that solving the whole deal at once would, whatever order the uploads came in.
 
-These take on trust that the SQL saves the new positions, loads all that can reach one with the verdicts around them, and saves the answer, with no other upload in between. That's only tested. So are the query that follows the recorded moves for a hint, and that the solver finishes.
+These rely on SQL to save the new positions, load all that can reach one with the verdicts around them, and save the answer, with no other upload in between. SQL also reads the verdict and the moves that a hint shows.
 
 **Proved of a client's list** (src/frontier.stet and src/frontier_claims.stet):
-- The positions that it's chosen from are unexplored, can be reached from a question, and are there once each. One is left out of those only if `limit` others are nearer.
-- Each way is legal, leads from the start to its position, and doesn't go on past a win. No such way is shorter.
-- The ways stop just before the one that would take them over the most moves allowed, and the first is always given.
-- If a question is saved as unknown, there's at least one position to choose from.
+- The search finds only unexplored positions that can be reached from a question, once each. It leaves one out only if `limit` others are nearer.
+- If there's a question, the search finds at least one position.
+- The way to each position is legal, begins at the deal's start, and doesn't go on past a win. No such way is shorter.
+- The list stops just before a way that would take it over its cap on moves, and the first way is always given.
 
-SQL finds the questions, checks for room, makes the last cut by distance and label, and names the moves. Those are only tested, as are the 200,000 itself and that the searches finish.
+SQL finds the questions, checks for room, puts what the search found in order, cuts that to `limit`, and names the moves. That the cap is 200,000 is only tested too.
 
-**Also proved:**
-- An upload's new positions are passed on to be saved, once each and as they were sent. One that contradicts what's known, or the same upload, is refused, and that check refuses nothing else but a repeated move name. Spotting a repeated name, ignoring the order of a position's moves, and the quotas are only tested.
-- Positions, moves and verdicts are opened for writing only in a transaction that has asked for the deal's lock. That the lock keeps two copies of the server apart is tested.
-- A review picks the attempt's last winnable, first unknown and first lost positions, and blames a move exactly when one goes from a winnable position to a lost one. Putting those in the reply is only tested.
-- No move leads to a better verdict. Given that, a review has each outcome exactly when the table above says so. Reading its verdicts and whether it was won is only tested.
-- Given the same, and an attempt's last position that isn't lost, a player's list of attempts works out the outcome and the losing move that its review does. The SQL that finds that position and the move played there is only tested.
-- An attempt is `won` at a win, `stuck` at any other position with no legal move, and otherwise `gave_up` or `playing`, as the player asked.
-- Until an attempt ends, a win looks just like a dead end: the check of its moves gives the same state, or the same refusal word for word.
+**Proved of an upload:**
+- Its new positions are passed on to be saved, once each and as they were sent.
+- It's refused if it contradicts itself or what's known. That check refuses nothing else, apart from a repeated move name.
+- Positions, moves and verdicts can be written only in a transaction that has asked for a deal's lock.
+
+Spotting a repeated name, ignoring the order of a position's moves, and a deal's limits are only tested. So is that the lock keeps two uploads apart, even through two copies of the server.
+
+**Proved of an attempt:**
+- It's `won` at a win, `stuck` at any other position with no legal move, and otherwise `gave_up` or `playing`, as the player asked.
+- A move after a win is refused in the same words as one after a dead end, so the refusal doesn't give the win away.
+- Its verdicts only get worse: no move leads from an unknown position to a winnable one, or from a lost one to either.
+- Its review picks its last winnable, first unknown and first lost positions, and blames a move exactly when one goes from a winnable position to a lost one.
+- Its review has each outcome exactly when the table of outcomes says so.
+- The player's list of attempts gives it the same outcome and losing move as its review.
+
+SQL follows an attempt's moves, so it's only tested that an illegal one is spotted. SQL also reads the verdicts for a review, and whether the attempt was won. For the list, it finds the attempt's last position that isn't lost, and the move played there.
 
 **Checked by the database at every commit:**
 - A position is saved as lost only if it's explored, isn't a win, and all of its moves lead to lost positions. One is saved as winnable only if it's a win, or its recorded move leads nearer to one. Neither verdict is taken back.
-- A position is explored once, and gets its moves in that transaction. None is added, changed or removed later.
-- An attempt that has ended is never changed, and none is removed.
+- A position is explored once, and gets its moves in that transaction. No move is added, changed or removed later.
+- An attempt that has ended is never changed, and no attempt is ever removed.
 
 **Checked by the compiler:** a player's route can read verdicts only after the check that opens hints, and only a game client's can add positions. Only a game client's list reads several players' attempts. That those checks let in the right callers is tested.
 
@@ -164,7 +172,7 @@ SQL finds the questions, checks for room, makes the last cut by distance and lab
 - After each upload of a random deal, every hint and review agrees with a plain forward search, and each list of moves is played through to its end.
 - So does each client's list, which attempts still in play and other clients' players don't change. A position has the same way in every list, and a list that an upload lands in is true of the deal before it or after it.
 - A player's list of attempts has all of theirs at that deal and no others, and agrees with their reviews after each upload and save. One that saves land in is true of one moment, and it reads no verdict while their hints are closed.
-- A player whose hints are closed gets the same bytes from every route, whether a position is a win or a dead end. Nothing beyond a win is read for them, which is checked on every call, and test/timing.py compares the time of that refusal. Other timing isn't compared. They can still learn which moves are legal, and which positions have been uploaded.
+- A player whose hints are closed gets the same bytes from every route, whether a position is a win or a dead end, until they end an attempt there. Nothing beyond a win is read for them, which is checked on every call, and test/timing.py compares how long it takes to refuse a move after each. Other timing isn't compared. They can still learn which moves are legal, and which positions have been uploaded.
 - Uploads survive crashes and races, through one copy of the server or two, and players are kept apart.
 - No other route waits for uploads, no player's call waits for clients' lists, and a call that's waiting its turn is refused once its token is replaced.
 - test/solitaire.py has 160 players explore a small Klondike through two copies of the server, and checks their reviews against the game's rules. It also has a client settle reviews from its lists. test/largest.py, test/history.py and the scripts in slow/ try the limits, test/lists.py times a player beside many of a client's lists, and test/growth.py checks that a player's calls cost in step with their moves.
