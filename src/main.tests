@@ -532,6 +532,125 @@ test "when two devices end an attempt at once, only one ending is kept" {
   })
 }
 
+// ## Revisions
+
+// Returns Ann and her client, at a deal that's stuck to the left and won to the right.
+fn player_on_train() -> (TestClient, TestClient) {
+  app = client_with_deal()
+  upload_named(app, "a left:b right:w wait:a, b, w!")
+  (add_player(app, "ann"), app)
+}
+
+data SentSave is Json { moves: List<Text>, give_up: Bool, revision: Int? }
+data SeenAttempt is Json { state: Text, moves: List<Text>, revision: Int? }
+
+// Like `play`, with a revision. Returns something like "playing 50 at 2" or "409 stale_save".
+fn save(
+  player: TestClient,
+  moves: Str,
+  revision: Int?,
+  give_up: Bool = false,
+  number: Int = 1,
+) -> Text {
+  sent = SentSave { moves: moves.words().map(move => copy move), give_up, revision }
+  in_short(player.put("/deals/daily/attempts/{number}", json.encode(sent)))
+}
+
+fn fetch(player: TestClient, number: Int = 1) -> Text {
+  in_short(player.get("/deals/daily/attempts/{number}"))
+}
+
+fn in_short(reply: Reply) -> Text {
+  if reply.status() is 400 | 401 { return "{reply.status()}" }
+  if reply.status() != 200 { return "{reply.status()} {reply.text_at("code")}" }
+  seen = json.decode_strict<SeenAttempt>(reply.body)
+  "{seen.state} {seen.moves.size}" + (seen.revision.map(revision => " at {revision}") else "")
+}
+
+test "a late repeat of a save loses no moves, and an undo still works" {
+  with_server(() => {
+    (ann, _) = player_on_train()
+    fifty = "wait ".repeat(50)
+    expect save(ann, "wait", 1) == "playing 1 at 1"
+    expect save(ann, fifty, 2) == "playing 50 at 2"
+    expect save(ann, "wait", 1) == "409 stale_save"
+    expect save(ann, fifty, 2) == "playing 50 at 2"
+    expect fetch(ann) == "playing 50 at 2"
+
+    expect save(ann, "wait", 3) == "playing 1 at 3"
+    expect save(ann, "wait", 1) == "playing 1 at 3"
+    expect save(ann, fifty, 2) == "409 stale_save"
+    expect ann.get("/deals/daily/attempts/1").body
+      == `{"state":"playing","moves":["wait"],"revision":3}`
+    expect history_of(ann).body == `{"attempts":[{"number":1,"state":"playing","move_count":1}]}`
+  })
+}
+
+test "a stale save can't end an attempt, and other refusals come first" {
+  with_server(() => {
+    (ann, _) = player_on_train()
+    _ = save(ann, "wait", 5)
+    for revision in [4, 5] {
+      for (moves, give_up) in [("right", false), ("left", false), ("wait", true)] {
+        expect save(ann, moves, revision, give_up) == "409 stale_save"
+      }
+    }
+
+    expect hint(ann, "a").text_at("code") == "hints_withheld"
+    expect save(ann, "jump", 4) == "422 illegal_move"
+    expect fetch(ann) == "playing 1 at 5"
+  })
+}
+
+test "a revision is a whole number from 1 to 1,000,000,000" {
+  with_server(() => {
+    (ann, _) = player_on_train()
+    for revision in ["0", "1000000001", "-1", "1.5", "99999999999999999999", `"1"`] {
+      body = `{"moves":[],"revision":` + revision + "}"
+      expect ann.put("/deals/daily/attempts/1", body).status() == 400
+    }
+
+    expect save(ann, "", 1) == "playing 0 at 1"
+    expect save(ann, "wait", 1_000_000_000) == "playing 1 at 1000000000"
+  })
+}
+
+test "an attempt keeps its highest revision, which a save with none leaves alone" {
+  with_server(() => {
+    (ann, _) = player_on_train()
+    _ = save(ann, "wait", 5)
+    expect save(ann, "wait", 9) == "playing 1 at 9"
+    expect save(ann, "wait wait", 7) == "409 stale_save"
+    expect save(ann, "wait wait", none) == "playing 2 at 9"
+    expect save(ann, "wait", none, number: 2) == "playing 1"
+    expect save(ann, "wait", 1, number: 2) == "playing 1 at 1"
+  })
+}
+
+test "an attempt that has ended keeps its revision" {
+  with_server(() => {
+    (ann, _) = player_on_train()
+    expect save(ann, "right", 2) == "won 1 at 2"
+    for revision in [1, 3] { expect save(ann, "wait", revision) == "409 attempt_ended" }
+    expect save(ann, "right", 7) == "won 1 at 2"
+  })
+}
+
+test "of 40 saves that are sent at once, the highest revision is kept" {
+  set_time_limit(120s)
+  with_server(() => {
+    (ann, _) = player_on_train()
+    var rng = random.new(each(0..4)), sent = List.filled_by(40, i => i + 1)
+    rng.shuffle(edit sent)
+    told = tasks.map_index(40, i => save(ann, "wait ".repeat(sent[i]), sent[i], number: 2))
+    for i, n in sent {
+      expect told[i] == "playing {n} at {n}" or told[i] == "409 stale_save"
+    }
+
+    expect fetch(ann, number: 2) == "playing 40 at 40"
+  })
+}
+
 // ## Hints
 
 fn hint(player: TestClient, position: Str) -> Reply {
