@@ -651,6 +651,58 @@ test "of 40 saves that are sent at once, the highest revision is kept" {
   })
 }
 
+table Line | moves: Str  | ending: Str? {
+  unplayed | ""          | none
+  once     | "wait"      | none
+  twice    | "wait wait" | none
+  left     | "wait left" | "stuck"
+  right    | "right"     | "won"
+}
+
+// There are few, so that they often tie.
+type SmallRevision = Int where 1 <= it <= 5
+data Arrival { line: Line, gives_up: Bool, revision: SmallRevision? }
+type Arrivals = List<Arrival> where it.size <= 12
+
+// Takes a save as README.md says, and returns the refusal's code if there is one.
+fn take_in_model(edit kept: SeenAttempt?, arrival: Arrival) -> Text? {
+  moves = arrival.line.moves.words().map(move => copy move)
+  state: Text = arrival.line.ending else if arrival.gives_up { "gave_up" } else { "playing" }
+  if kept is some(attempt) {
+    is_same = attempt.state == state and attempt.moves == moves
+    if attempt.state != "playing" {
+      return if is_same { none } else { "attempt_ended" }
+    }
+
+    if arrival.revision is some(sent) and sent <= (attempt.revision else 0) {
+      return if is_same { none } else { "stale_save" }
+    }
+  }
+
+  kept = SeenAttempt { state, moves, revision: arrival.revision else kept?.revision }
+  none
+}
+
+test "whatever order saves arrive in, one with an old revision changes nothing" (
+  arrivals: Arrivals,
+) {
+  set_time_limit(120s)
+  with_server(() => {
+    (ann, _) = player_on_train()
+
+    // Each arrives again later, last first. Every third one is for another attempt.
+    var kept = List<SeenAttempt?>.filled(2, none)
+    for i, arrival in arrivals + arrivals.reversed() {
+      at = if i % 3 == 2 { 1 } else { 0 }
+      told = save(ann, arrival.line.moves, arrival.revision, arrival.gives_up, number: at + 1)
+      refusal = take_in_model(edit kept[at], arrival)
+      expect told == (refusal.map(code => "409 {code}") else fetch(ann, number: at + 1))
+      expect json.try_decode<SeenAttempt>(ann.get("/deals/daily/attempts/{at + 1}").body)
+        == kept[at]
+    }
+  })
+}
+
 // ## Hints
 
 fn hint(player: TestClient, position: Str) -> Reply {
