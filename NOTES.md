@@ -16,6 +16,7 @@
 10. However slow or many the clients' lists are, no player's call waits for them.
 11. My list of attempts has every attempt of mine at that deal, once each, and no others.
 12. My list of attempts never contradicts my reviews.
+13. A save with an old revision never changes my attempt, whatever order my saves arrive in.
 
 ## Other rules
 - Labels and names are compared byte for byte, and can't hold a NUL. A label means nothing outside its deal.
@@ -28,6 +29,7 @@
 - An attempt ends only at a win, with no legal move, or by giving up. Reaching a lost position that still has moves doesn't end it.
 - A win may list moves, but an attempt can't go on past one. The next move is refused as `illegal_move`, just as at a dead end.
 - Saving an attempt replaces its moves, so an undo is a shorter list.
+- A `revision` that's null counts as none. A save that's refused doesn't use up its revision.
 - To give up without playing, save an attempt with no moves and `give_up`. The deal's start has to have been uploaded.
 - Giving up at a win, or with no legal move, counts as `won` or `stuck`.
 - Once a player's hints are open at a deal, they stay open, even during a later attempt.

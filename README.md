@@ -44,14 +44,18 @@ The last call answers:
 | Client | `POST /deals/:deal/positions` | Uploads `positions`, all or none, and says how many were `added` |
 | Client | `GET /deals/:deal/wanted?limit=N` | Lists the positions to explore, so that its players' reviews get settled |
 | Any of the three | `GET /deals/:deal` | Shows its `name` and `start` |
-| Player | `PUT /deals/:deal/attempts/:number` | Saves all the `moves` played so far, and may `give_up`. The `state` is then `playing`, `won`, `stuck` or `gave_up` |
-| Player | `GET /deals/:deal/attempts/:number` | Shows its `state` and `moves` |
+| Player | `PUT /deals/:deal/attempts/:number` | Saves all the `moves` played so far, and may `give_up` or have a `revision`. The `state` is then `playing`, `won`, `stuck` or `gave_up` |
+| Player | `GET /deals/:deal/attempts/:number` | Shows its `state`, `moves` and any `revision` |
 | Player | `GET /deals/:deal/attempts` | Lists all of their `attempts` at that deal |
 | Player | `GET /deals/:deal/hint?position=LABEL` | Gives a hint for that position, or else for the start |
 | Player | `GET /deals/:deal/attempts/:number/review` | Shows where the attempt slipped away |
 | Anyone | `GET /healthz` | Says whether the server is ready |
 
-Every write is safe to send again. Upload the positions that an attempt passes through before you save it. Hints and reviews are withheld until the player has an attempt at that deal that's no longer `playing`.
+Upload the positions that an attempt passes through before you save it. Hints and reviews are withheld until the player has an attempt at that deal that's no longer `playing`.
+
+A deal, an upload, or a save that has a `revision` is safe to **send again**. But a late save with no revision counts as an undo, and each request for a token ends the last one.
+
+A **revision** is a whole number from 1 to 1,000,000,000, which the app raises with each new save. An attempt keeps the highest that it has accepted, and shows it when it's saved or fetched. A save whose revision isn't higher changes nothing. It gets 200 if its moves and state are the attempt's, and otherwise `stale_save`, unless another refusal applies. A save with no revision leaves the revision alone, and an ended attempt's is final.
 
 A **hint** has the position's `verdict`. A winnable one has the shortest known `winning_moves`. An unknown one has the moves `worth_trying`, the last of which leads where nobody has been. `next_move` is the first of either list.
 
@@ -77,7 +81,7 @@ An error is `{"error": "…"}`, and these have a `code` too:
 | 400 | `repeated_move` |
 | 403 | `hints_withheld` |
 | 404 | `no_such_deal`, `no_such_attempt`, `no_such_position` |
-| 409 | `start_differs`, `position_differs`, `deal_full`, `not_uploaded`, `attempt_ended` |
+| 409 | `start_differs`, `position_differs`, `deal_full`, `not_uploaded`, `attempt_ended`, `stale_save` |
 | 422 | `illegal_move` |
 | 429 | `busy` |
 
@@ -164,7 +168,7 @@ SQL follows an attempt's moves, so it's only tested that an illegal one is spott
 **Checked by the database at every commit:**
 - A position is saved as lost only if it's explored, isn't a win, and all of its moves lead to lost positions. One is saved as winnable only if it's a win, or its recorded move leads nearer to one. Neither verdict is taken back.
 - A position is explored once, and gets its moves in that transaction. No move is added, changed or removed later.
-- An attempt that has ended is never changed, and no attempt is ever removed.
+- An attempt that has ended is never changed, and no attempt is ever removed. Its revision never falls.
 
 **Checked by the compiler:** a player's route can read verdicts only after the check that opens hints, and only a game client's can add positions. Only a game client's list reads several players' attempts. That those checks let in the right callers is tested.
 
@@ -172,6 +176,7 @@ SQL follows an attempt's moves, so it's only tested that an illegal one is spott
 - After each upload of a random deal, every hint and review agrees with a plain forward search, and each list of moves is played through to its end.
 - So does each client's list, which attempts still in play and other clients' players don't change. A position has the same way in every list, and a list that an upload lands in is true of the deal before it or after it.
 - A player's list of attempts has all of theirs at that deal and no others, and agrees with their reviews after each upload and save. One that saves land in is true of one moment, and it reads no verdict while their hints are closed.
+- A save with an old revision changes nothing, whether saves arrive in a random order or all at once.
 - A player whose hints are closed gets the same bytes from every route, whether a position is a win or a dead end, until they end an attempt there. Nothing beyond a win is read for them, which is checked on every call, and test/timing.py compares how long it takes to refuse a move after each. Other timing isn't compared. They can still learn which moves are legal, and which positions have been uploaded.
 - Uploads survive crashes and races, through one copy of the server or two, and players are kept apart.
 - No other route waits for uploads, no player's call waits for clients' lists, and a call that's waiting its turn is refused once its token is replaced.

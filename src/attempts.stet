@@ -20,18 +20,25 @@ pub fn add_routes(edit router: http.Router<Identity>) {
 // The player numbers their attempts at a deal, so a request that's sent twice makes only one.
 pub type AttemptNumber = Int where 1 <= it <= 1_000
 
-// `position_ids` has the start, and then the position after each move.
-pub data Attempt is Row { state: State, moves: List<Text>, position_ids: List<PositionId> }
+// The app raises this with each new save, which tells a late repeat from an undo.
+pub type Revision = Int where 1 <= it <= 1_000_000_000
 
-data AttemptView is Json { state: State, moves: List<Text> }
+pub data Attempt is Row {
+  state: State,
+  moves: List<Text>,
+  position_ids: List<PositionId>,  // The start, and then the position after each move.
+  revision: Revision?,             // The highest that it has accepted.
+}
+
+data AttemptView is Json { state: State, moves: List<Text>, revision: Revision? }
 
 fn view_of(attempt: Attempt) -> AttemptView {
-  AttemptView { state: attempt.state, moves: attempt.moves }
+  AttemptView { state: attempt.state, moves: attempt.moves, revision: attempt.revision }
 }
 
 pub fn find(edit tx: Tx, player: Player, deal: Deal, number: AttemptNumber) -> Attempt {
   tx.one<Attempt>("""
-    select state, moves, position_ids from {access.own_attempts(player)}
+    select state, moves, position_ids, revision from {access.own_attempts(player)}
     where deal_id = {deal.id} and number = {number}
     """)
     else fail error.new(404, "There's no such attempt.", code: "no_such_attempt")
@@ -43,9 +50,10 @@ fn show_attempt(player: Player, edit tx: Tx, deal: Name, number: AttemptNumber) 
 }
 
 type PlayedMoves = List<MoveName> where it.size <= 10_000
-data Played is Json { moves: PlayedMoves, give_up: Bool = false }
+data Played is Json { moves: PlayedMoves, give_up: Bool = false, revision: Revision? = none }
 
 // The list replaces the last one, which also covers an undo. Once an attempt has ended, it's final.
+// One statement tests and writes the row, so saves that race are judged one after another.
 fn save_attempt(
   player: Player,
   edit tx: Tx,
@@ -57,16 +65,24 @@ fn save_attempt(
   stops = follow(edit tx, found, played.moves)
   state = state_after(stops, played.moves.size, played.give_up)
   tx.execute("""
-    insert into {access.own_attempts(player)} (deal_id, number, state, moves, position_ids)
-    values ({found.id}, {number}, {state}, {played.moves}::text[], {stops.map(stop => stop.id)}::bigint[])
+    insert into {access.own_attempts(player)} (deal_id, number, state, moves, position_ids, revision)
+    values (
+      {found.id}, {number}, {state}, {played.moves}::text[], {stops.map(stop => stop.id)}::bigint[],
+      {played.revision})
     on conflict (player_id, deal_id, number) do update
-    set state = excluded.state, moves = excluded.moves, position_ids = excluded.position_ids
+    set state = excluded.state, moves = excluded.moves, position_ids = excluded.position_ids,
+      revision = coalesce(excluded.revision, attempt.revision)
     where attempt.state = 'playing'
+      and (excluded.revision is null or excluded.revision > coalesce(attempt.revision, 0))
     """)
 
   stored = find(edit tx, player, found, number)
   if stored.state != state or stored.moves != played.moves {
-    fail error.conflict("That attempt has ended.", code: "attempt_ended")
+    if stored.state is not :playing {
+      fail error.conflict("That attempt has ended.", code: "attempt_ended")
+    }
+
+    fail error.conflict("That attempt has a later save.", code: "stale_save")
   }
 
   view_of(stored)

@@ -175,5 +175,11 @@ pub Migrations is db.Schema {
           on move ((from_id::text || ' ' || name))
         """,
     ),
+    db.step("add_attempt_revision", "alter table attempt add revision integer"),
+    db_rules.on_update(
+      "revision_never_falls",
+      "attempt",
+      "coalesce(new.revision, 0) >= coalesce(old.revision, 0)",
+    ),
   ]
 }

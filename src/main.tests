@@ -636,6 +636,17 @@ test "an attempt that has ended keeps its revision" {
   })
 }
 
+test "the database refuses to lower an attempt's revision, or to drop it" {
+  with_server(() => {
+    (ann, _) = player_on_train()
+    _ = save(ann, "wait", 5)
+    with db.Pool = db.new_pool(), db.Db = test_db.of_scene() {
+      expect_refused("revision_never_falls", "update attempt set revision = 4")
+      expect_refused("revision_never_falls", "update attempt set revision = null")
+    }
+  })
+}
+
 test "of 40 saves that are sent at once, the highest revision is kept" {
   set_time_limit(120s)
   with_server(() => {
@@ -752,6 +763,10 @@ fn play_beside_secret(edit worlds: two_worlds.Worlds, graph: Str) {
     _ = (play(ann, line), ann.get("/deals/daily/attempts/1"), review(ann), history_of(ann))
     _ = (play(ann, "{line} zz"), play(ann, "{line} zz", give_up: true))
   }
+
+  // A stale save may stop at c, since it ends nothing.
+  _ = save(ann, "", 2)
+  expect save(ann, "ab bc", 1) == "409 stale_save"
 
   for position in ["a", "b", "c", "d", "x", "nowhere"] {
     _ = (hint(ann, position), ann.get("/deals/other/hint?position={position}"))
@@ -1916,7 +1931,8 @@ fn set_up_player(name: Str) -> Customer {
   app = client_with_deal()
   _ = upload(app, "a b c, b d, c!, d")
   (player, number) = (add_player(app, name), if name == access_test.names[0] { 11 } else { 12 })
-  for moves in ["", "ab", "ab bd"] { _ = play(player, moves, number: number) }
+  for moves in ["", "ab"] { _ = play(player, moves, number: number) }
+  _ = player.put("/deals/daily/attempts/{number}", `{"moves":["ab","bd"],"revision":1}`)
   _ = (player.get("/deals/daily/attempts/{number}"), review(player, number))
   Customer { people: [player] }
 }
