@@ -1806,6 +1806,73 @@ fn replace_tokens_soon() {
   }
 }
 
+// ## Ending a client's players' tokens
+
+fn replace_token(client: Str, query: Str = "") -> Reply {
+  operator().post("/clients/{client}/token{query}", "")
+}
+
+fn end_players(client: Str) -> TestClient {
+  reply = replace_token(client, "?end_players=true")
+  expect reply.status() == 201
+  with_token(client, reply.text_at("token"))
+}
+
+// Returns the status that each of a player's routes gives. They have to have ended attempt 1.
+fn statuses_for(player: TestClient) -> List<Int> {
+  [
+    player.get("/deals/daily"),
+    play(player, "", number: 2),
+    player.get("/deals/daily/attempts/1"),
+    history_of(player),
+    hint(player, "a"),
+    review(player),
+  ].map(reply => reply.status())
+}
+
+const let_in: List<Int> = List.filled(6, 200)
+const shut_out: List<Int> = List.filled(6, 401)
+
+test "the operator can end the tokens of a client's players, who keep their games" {
+  with_server(() => {
+    (ann, _) = player_on_train()
+    other_ann = add_player(add_client("rival"), "ann")
+    for player in [ann, other_ann] { _ = play(player, "wait", give_up: true) }
+    for query in ["", "?end_players=false"] {
+      expect replace_token("app", query).status() == 201 and statuses_for(ann) == let_in
+    }
+
+    app = end_players("app")
+    expect statuses_for(ann) == shut_out and statuses_for(other_ann) == let_in
+
+    new_ann = add_player(app, "ann")
+    expect fetch(new_ann) == "gave_up 1" and review(new_ann).text_at("outcome") == "still_winnable"
+    expect statuses_for(new_ann) == let_in and statuses_for(ann) == shut_out
+  })
+}
+
+test "end_players is true or false, and anything else replaces nothing" {
+  with_server(() => {
+    (ann, app) = player_on_train()
+    for value in ["maybe", "", "true&end_players=false"] {
+      expect replace_token("app", "?end_players={value}").status() == 400
+    }
+
+    expect app.post("/clients/app/token?end_players=true", "").status() == 403
+    expect app.get("/deals/daily").status() == 200 and ann.get("/deals/daily").status() == 200
+    expect add_player(end_players("new"), "ann").get("/deals/daily").status() == 200
+  })
+}
+
+test "players whose tokens were ended still count toward their client's list" {
+  with_server(() => {
+    (ann, _, app) = players_at_fork()
+    _ = play(ann, "left x", give_up: true)
+    before = ask(app).body
+    expect before != nothing_wanted and ask(end_players("app")).body == before
+  })
+}
+
 // ## Lists beside other calls
 
 test "a list that an upload lands in is true of the deal either before it or after it" {
