@@ -1873,6 +1873,105 @@ test "players whose tokens were ended still count toward their client's list" {
   })
 }
 
+type Side = app | rival
+type Person = ann | bob
+type TokenStep = issue(Side, Person) | replace(Side) | end_players(Side)
+type TokenSteps = List<TokenStep> where it.size <= 12
+
+data Issued { side: Side, person: Person, player: TestClient, works: Bool = true }
+
+test "a player's token works until it's replaced or their client's players' are ended" (
+  steps: TokenSteps,
+) {
+  set_time_limit(120s)
+  with_server(() => {
+    var clients = [client_with_deal(), add_client("rival")], issued = List<Issued>()
+    for step in [TokenStep.issue(:app, :ann), TokenStep.issue(:rival, :ann)] + steps {
+      match step {
+        :issue(side, person) => {
+          for edit earlier in issued {
+            if earlier.side == side and earlier.person == person { earlier.works = false }
+          }
+
+          issued.push(Issued { side, person, player: add_player(clients[Int(side)], person.name) })
+        }
+        :replace(side) => clients[Int(side)] = add_client(side.name)
+        :end_players(side) => {
+          clients[Int(side)] = end_players(side.name)
+          for edit earlier in issued {
+            if earlier.side == side { earlier.works = false }
+          }
+        }
+      }
+
+      for token in issued {
+        for reply in [token.player.get("/deals/daily"), history_of(token.player)] {
+          expect reply.status() == if token.works { 200 } else { 401 }
+        }
+      }
+    }
+  })
+}
+
+// Each of the thief's calls was refused, or gave a token that no longer works.
+fn expect_nothing_stolen(replies: [Reply]) {
+  for reply in replies {
+    if reply.status() == 401 { continue }
+    expect with_token("thief", reply.text_at("token")).get("/deals/daily").status() == 401
+  }
+}
+
+test "no token works that a thief was issuing, through either copy, as players' were ended" {
+  set_time_limit(120s)
+  with_server(() => {
+    (_, app) = player_on_train()
+    (thieves, delay) = ([app, through_second_copy(app)], each(0..3))
+    (replies, _) = simulate(
+      only: [],
+      () => tasks.all(
+        () => tasks.map_index(4, i => {
+          names = if i < 2 { ["ann", "bob"] } else { ["cy", "ann"] }
+          names.map(name => thieves[i % 2].post("/players/{name}/token", ""))
+        }),
+        () => {
+          for _ in 0..delay { _ = app.get("/deals/daily") }
+          _ = end_players("app")
+        },
+      ),
+    )
+
+    for sent in replies { expect_nothing_stolen(sent) }
+  })
+}
+
+// The thief's calls have been let in, and are held up just before they save. The client's own call
+// is then held up behind them, and they may land in any order.
+test "a thief's late call gets no working token, and doesn't end one that was issued since" {
+  set_time_limit(120s)
+  with_server(() => {
+    (_, thief) = player_on_train()
+    is_replaced_first = each(false, true)
+    (_, replies, ann) = simulate(
+      only: [],
+      () => tasks.all(
+        () => hold("lock table player in exclusive mode"),
+        () => {
+          _ = tasks.sleep(1s)
+          tasks.map_index(3, i => thief.post("/players/{["ann", "ann", "bob"][i]}/token", ""))
+        },
+        () => {
+          _ = tasks.sleep(2s)
+          if is_replaced_first { _ = add_client("app") }
+          add_player(end_players("app"), "ann")
+        },
+      ),
+    )
+
+    expect_nothing_stolen(replies)
+    expect history_of(ann).status() == 200
+  })
+}
+
 // ## Lists beside other calls
 
 test "a list that an upload lands in is true of the deal either before it or after it" {
