@@ -17,6 +17,7 @@
 11. My list of attempts has every attempt of mine at that deal, once each, and no others.
 12. My list of attempts never contradicts my reviews.
 13. A save with an old revision never changes my attempt, whatever order my saves arrive in.
+14. Once the operator has ended a client's players' tokens, none that was issued with an earlier client token works.
 
 ## Other rules
 - Labels and names are compared byte for byte, and can't hold a NUL. A label means nothing outside its deal.
@@ -40,6 +41,8 @@
 - A player's list of attempts is true of one moment, even if an upload or a save lands meanwhile. Asking for it changes nothing, so it doesn't open hints.
 - Verdicts aren't shown to game clients or the operator. A client can issue its own players' tokens, and can infer something from its lists, so it's trusted not to peek.
 - Players' calls aren't rationed. Only their size is limited.
-- Two clients' players are different people, even under the same name. Replacing a client's token leaves its players' tokens and its uploads as they are.
-- A replaced token gets 401, even on a call that was already waiting its turn. Only a call whose turn had come goes on to its end.
+- Two clients' players are different people, even under the same name. Replacing a client's token leaves its uploads as they are, and its players' tokens too, unless `end_players` is `true`.
+- An `end_players` that's blank gets 400, so that it's never taken for `false` by mistake.
+- A request for a player's token that `end_players` overtakes gets 401, or else a token that has already ended. It never ends one that's been issued since.
+- A replaced token gets 401, even on a call that was already waiting its turn. Only a call whose turn had come may go on to its end, and a read that takes over 15 s may be stopped even so.
 - Nothing is ever deleted.

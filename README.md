@@ -38,7 +38,7 @@ The last call answers:
 ## Routes
 | Who | Route | What it does |
 |-|-|-|
-| Operator | `POST /clients/:name/token` | Adds a game client, or replaces its token |
+| Operator | `POST /clients/:name/token` | Adds a game client, or replaces its token. With `?end_players=true`, it also ends its players' tokens |
 | Client | `POST /players/:name/token` | Adds one of its players, or replaces their token |
 | Client | `PUT /deals/:deal` | Announces a deal and its `start` |
 | Client | `POST /deals/:deal/positions` | Uploads `positions`, all or none, and says how many were `added` |
@@ -56,6 +56,8 @@ Upload the positions that an attempt passes through before you save it. Hints an
 A deal, an upload, or a save that has a `revision` is safe to **send again**. But a late save with no revision counts as an undo, and each request for a token ends the last one.
 
 A **revision** is a whole number from 1 to 1,000,000,000, which the app raises with each new save. An attempt keeps the highest that it has accepted, and shows it when it's saved or fetched. A save whose revision isn't higher changes nothing. It gets 200 if its moves and state are the attempt's, and otherwise `stale_save`, unless another refusal applies. A save with no revision leaves the revision alone, and an ended attempt's is final.
+
+If a client's **token has leaked**, replace it with `end_players=true`, since a thief may have issued its players' tokens. That ends all of those in the same step, even one that's being issued at that moment. Each player gets 401 until the client issues them a new one, and keeps their attempts and open hints. A build from before this option would let those tokens in, so stop any that's running. It won't start again on this database.
 
 A **hint** has the position's `verdict`. A winnable one has the shortest known `winning_moves`. An unknown one has the moves `worth_trying`, the last of which leads where nobody has been. `next_move` is the first of either list.
 
@@ -177,6 +179,7 @@ SQL follows an attempt's moves, so it's only tested that an illegal one is spott
 - So does each client's list, which attempts still in play and other clients' players don't change. A position has the same way in every list, and a list that an upload lands in is true of the deal before it or after it.
 - A player's list of attempts has all of theirs at that deal and no others, and agrees with their reviews after each upload and save. One that saves land in is true of one moment, and it reads no verdict while their hints are closed.
 - A save with an old revision changes nothing, whether saves arrive in a random order or all at once.
+- Once the operator has ended a client's players' tokens, none that an earlier client token issued works, even if that call was under way.
 - A player whose hints are closed gets the same bytes from every route, whether a position is a win or a dead end, until they end an attempt there. Nothing beyond a win is read for them, which is checked on every call, and test/timing.py compares how long it takes to refuse a move after each. Other timing isn't compared. They can still learn which moves are legal, and which positions have been uploaded.
 - Uploads survive crashes and races, through one copy of the server or two, and players are kept apart.
 - No other route waits for uploads, no player's call waits for clients' lists, and a call that's waiting its turn is refused once its token is replaced.

@@ -31,16 +31,19 @@ fn account_id(identity: Identity) -> Text {
   }
 }
 
-// A game that's trusted to tell the truth about the rules.
-pub check GameClient { pub id: Int, token_hash: [u8; 32] }
+// A game that's trusted to tell the truth about the rules. `generation` is read along with its
+// token, so a call that the operator overtakes can only issue a player's token that has already
+// ended.
+pub check GameClient { pub id: Int, token_hash: [u8; 32], pub generation: Int }
 
 pub GameClient is verbs.Caller<Identity> {
   checks = ["client"]
   fn admit(take by: SignedIn<Identity>, _given: (), edit tx: Tx) -> GameClient {
     :client(token) = by.id else fail error.forbidden()
-    client = GameClient { id: token.owner_id, token_hash: token.hash }
-    client.check_token(edit tx)
-    client
+    generation = tx.one<Int>(
+      "select generation from {Clients.rows()} where token_hash = {token.hash}"
+    ) else fail replaced()
+    GameClient { id: token.owner_id, token_hash: token.hash, generation }
   }
 }
 
@@ -51,7 +54,7 @@ fn GameClient.check_token(self, edit tx: Tx) {
     else fail replaced()
 }
 
-fn replaced() -> error.Error { error.new(401, "That token has been replaced.") }
+pub fn replaced() -> error.Error { error.new(401, "That token has been replaced.") }
 
 pub check Player { owner: auth.Owner }
 
@@ -59,10 +62,17 @@ pub Player is verbs.Caller<Identity> {
   checks = ["player"]
   fn admit(take by: SignedIn<Identity>, _given: (), edit tx: Tx) -> Player {
     :player(token) = by.id else fail error.forbidden()
-    _ = tx.one<Int>("select id from {Players.rows()} where token_hash = {token.hash}")
-      else fail replaced()
+    _ = tx.one<Int>("select id from {player_with_token(token.hash)}") else fail replaced()
     Player { owner: by.owner() }
   }
+}
+
+// A player's token works only while their client is in the generation that issued it.
+fn player_with_token(hash: [u8; 32]) -> sql.Rows<Players> {
+  Players.rows().read_only().where("""
+    token_hash = {hash}
+    and generation = (select c.generation from {Clients.rows()} c where c.id = player.client_id)
+    """)
 }
 
 data TokenOwner is Row { id: Int }
@@ -85,8 +95,8 @@ pub fn sign_in(request: http.SignInRequest, admin_token: keys.Key) -> auth.SignI
 }
 
 fn find_by_token(take hash: [u8; 32]) -> auth.LookupResult<Identity> {
-  if Players.whole().find_by_token<TokenOwner>("token_hash", hash) is some(player) {
-    return :found(:player(Token { owner_id: player.id, hash }), Int(Role.player))
+  if db.one<Int>("select id from {player_with_token(hash)}") is some(owner_id) {
+    return :found(:player(Token { owner_id, hash }), Int(Role.player))
   }
 
   client = Clients.whole().find_by_token<TokenOwner>("token_hash", hash) else return :unknown

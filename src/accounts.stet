@@ -12,21 +12,31 @@ pub fn add_routes(edit router: http.Router<Identity>) {
   router.change("POST /players/:name/token", issue_player_token)
 }
 
-fn issue_client_token(operator: Operator, edit tx: Tx, name: Name) -> http.Response {
+data Asked is http.Query { end_players: Bool = false }
+
+// Beginning a new generation ends all of the client's players' tokens, however many there are.
+fn issue_client_token(operator: Operator, edit tx: Tx, name: Name, asked: Asked) -> http.Response {
   token = auth.new_token()
   tx.execute("""
     insert into {access.clients(operator)} (name, token_hash) values ({name}, {token.hash})
-    on conflict (name) do update set token_hash = excluded.token_hash
+    on conflict (name) do update
+    set token_hash = excluded.token_hash,
+      generation = client.generation + case when {asked.end_players} then 1 else 0 end
     """)
   http.json_with_token(201, "token", token)
 }
 
 fn issue_player_token(client: GameClient, edit tx: Tx, name: Name) -> http.Response {
   token = auth.new_token()
-  tx.execute("""
-    insert into {access.own_players(client)} (client_id, name, token_hash)
-    values ({client.id}, {name}, {token.hash})
-    on conflict (client_id, name) do update set token_hash = excluded.token_hash
+  issued = tx.execute_and_count("""
+    insert into {access.own_players(client)} (client_id, name, token_hash, generation)
+    values ({client.id}, {name}, {token.hash}, {client.generation})
+    on conflict (client_id, name) do update
+    set token_hash = excluded.token_hash, generation = excluded.generation
+    where player.generation <= excluded.generation
     """)
+
+  // A call from an earlier generation mustn't end a token that's been issued since.
+  if issued == 0 { fail access.replaced() }
   http.json_with_token(201, "token", token)
 }

@@ -181,5 +181,9 @@ pub Migrations is db.Schema {
       "attempt",
       "coalesce(new.revision, 0) >= coalesce(old.revision, 0)",
     ),
+    db.step("add_client_generation", "alter table client add generation bigint not null default 0"),
+    // An older build would let in the tokens that the operator has ended.
+    db.step("add_player_generation", "alter table player add generation bigint not null default 0")
+      .block_rollback(),
   ]
 }

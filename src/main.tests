@@ -1650,13 +1650,14 @@ fn beside_lock(
   lock: sql.Statement,
   calls: concurrent fn() -> List<Reply>,
   meanwhile: fn(),
+  span: Duration = 20s,
 ) -> List<Reply> {
   (_, _, replies) = tasks.all(
     () => {
       _ = tasks.sleep(2s)
       meanwhile()
     },
-    () => hold(lock),
+    () => hold(lock, span),
     () => {
       _ = tasks.sleep(1s)
       calls()
@@ -1873,6 +1874,23 @@ test "players whose tokens were ended still count toward their client's list" {
   })
 }
 
+test "a database from before revisions and generations keeps its tokens and attempts" {
+  inserts: [Sql] = [
+    "insert into client values (1, 'app', sha256(repeat('c', 64)::bytea))",
+    "insert into player values (1, 1, 'ann', sha256(repeat('a', 64)::bytea))",
+    "insert into deal values (1, 'daily', 'a')",
+    "insert into position (deal_id, label, kind) values (1, 'a', 'unexplored')",
+    "insert into attempt values (1, 1, 1, 'playing', array[]::text[], array[1])",
+  ]
+  test_db.run(main, database.Migrations.steps[..19], inserts: inserts, () => {
+    (ann, app) = (with_token("ann", "a".repeat(64)), with_token("app", "c".repeat(64)))
+    upload_named(app, "a wait:a")
+    expect fetch(ann) == "playing 0" and save(ann, "wait", 1) == "playing 1 at 1"
+    _ = end_players("app")
+    expect fetch(ann) == "401"
+  })
+}
+
 type Side = app | rival
 type Person = ann | bob
 type TokenStep = issue(Side, Person) | replace(Side) | end_players(Side)
@@ -2034,9 +2052,10 @@ test "a player's list reads no verdict while their hints are closed" {
   })
 }
 
-// Any list is held up once it has a connection, and so is any upload.
+// Any list is held up once it has a connection, and so is any upload. That's for under 15 s, after
+// which the library may sign a list in again, and stop even one that's under way.
 fn beside_slow_lists(calls: concurrent fn() -> List<Reply>, meanwhile: fn()) -> List<Reply> {
-  beside_lock("lock table outlook in access exclusive mode", calls, meanwhile)
+  beside_lock("lock table outlook in access exclusive mode", calls, meanwhile, span: 10s)
 }
 
 // A call that reads verdicts would wait for the test's own lock, so test/lists.py tries those.
