@@ -6,6 +6,7 @@ import subprocess
 import time
 import urllib.error
 import urllib.request
+from concurrent.futures import ThreadPoolExecutor
 
 ADMIN_TOKEN = "the-operator's-token-for-scripts"
 
@@ -53,10 +54,18 @@ def position(label, moves, is_win=False):
     return {"label": label, "is_win": is_win, "moves": [{"name": n, "to": to} for n, to in moves.items()]}
 
 
+def run_sql(statements):
+    subprocess.run(["psql", "--no-psqlrc", "--quiet", "-c", statements, os.environ["DATABASE_URL"]], check=True)
+
+
 @contextlib.contextmanager
-def running(copy=0):
+def running(copy=0, schema=None):
+    """With a `schema`, the copy makes new tables there, as if it had a database of its own."""
     port = int(os.environ.get("PORT", 8080)) + copy
     settings = dict(os.environ, PORT=str(port), ADMIN_TOKEN=ADMIN_TOKEN)
+    if schema:
+        run_sql(f"create schema {schema}")
+        settings["DATABASE_URL"] += ("&" if "?" in settings["DATABASE_URL"] else "?") + f"schema={schema}"
     process = subprocess.Popen([os.environ["PROGRAM"]], env=settings, stdout=subprocess.PIPE)
     try:
         assert process.stdout.readline().startswith(b"ready"), "the server didn't start"
@@ -64,6 +73,17 @@ def running(copy=0):
     finally:
         process.terminate()
         process.wait()
+
+
+def times_side_by_side(call, subjects):
+    """Times `call` on each of `subjects` at once, so that a busy machine slows them all alike."""
+    def seconds(subject):
+        began = time.monotonic()
+        call(subject)
+        return time.monotonic() - began
+
+    with ThreadPoolExecutor(len(subjects)) as pool:
+        return list(pool.map(seconds, subjects))
 
 
 @contextlib.contextmanager
