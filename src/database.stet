@@ -37,6 +37,23 @@ const is_backed: Literal = """
       and later.verdict = 'winnable' and later.steps < new.steps))
   """
 
+// This has replaced `is_backed`, and says the same with no join. Postgres might make one of those
+// by scanning every outlook, for each position that it checks.
+const is_backed_by_key: Literal = """
+  new.verdict = 'unknown'
+  or (new.verdict = 'lost'
+    and exists (select 1 from position p where p.id = new.position_id and p.kind = 'explored')
+    and not exists (
+      select 1 from move m where m.from_id = new.position_id and (
+        select later.verdict = 'lost' from outlook later where later.position_id = m.to_id) is not true))
+  or (new.verdict = 'winnable' and new.steps = 0
+    and exists (select 1 from position p where p.id = new.position_id and p.kind = 'win'))
+  or (new.verdict = 'winnable' and exists (
+    select 1 from move m where m.from_id = new.position_id and m.number = new.best_move and (
+      select later.verdict = 'winnable' and later.steps < new.steps
+      from outlook later where later.position_id = m.to_id)))
+  """
+
 pub type Migrations {}
 
 // At startup the server runs any of these that it hasn't run before. To change a table, add a step
@@ -185,5 +202,19 @@ pub Migrations is db.Schema {
     // An older build would let in the tokens that the operator has ended.
     db.step("add_player_generation", "alter table player add generation bigint not null default 0")
       .block_rollback(),
+    // Postgres guesses how many moves a position has, or how many lead to it, from the deals that
+    // it has sampled. After a small, loopy one, it would scan the whole table for each position.
+    // This tells it to expect one move, which takes effect at its next sample.
+    db.step(
+      "expect_few_moves_per_position",
+      """
+        alter table move alter from_id set (n_distinct = -1), alter to_id set (n_distinct = -1);
+        do $$ begin if exists (select 1 from move) then analyze move; end if; end $$
+        """,
+    ),
+    db_rules.on_insert("new_outlook_is_backed_by_key", "outlook", is_backed_by_key),
+    db_rules.on_update("changed_outlook_is_backed_by_key", "outlook", is_backed_by_key),
+    db_rules.drop("new_outlook_is_backed"),
+    db_rules.drop("changed_outlook_is_backed"),
   ]
 }

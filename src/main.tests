@@ -366,24 +366,24 @@ test "the database refuses a verdict that the moves don't back, and a change to 
     expect column("select label from position order by id") == "a, b, c, d, e, f, g, x"
     with db.Pool = db.new_pool(), db.Db = test_db.of_scene() {
       expect_refused(
-        "changed_outlook_is_backed",
+        "changed_outlook_is_backed_by_key",
         """
           update outlook set verdict = 'lost', steps = null, best_move = null where position_id >= 6
           """,
       )
       expect_refused(
-        "changed_outlook_is_backed",
+        "changed_outlook_is_backed_by_key",
         """
           update outlook set verdict = 'winnable', steps = 1, best_move = 0 where position_id >= 6
           """,
       )
       expect_refused(
-        "changed_outlook_is_backed",
+        "changed_outlook_is_backed_by_key",
         """
           update outlook set steps = 0, best_move = null where position_id = 2
           """,
       )
-      expect_refused("new_outlook_is_backed", "insert into outlook values (8, 'lost')")
+      expect_refused("new_outlook_is_backed_by_key", "insert into outlook values (8, 'lost')")
       expect_refused(
         "settled_verdict_is_final",
         """

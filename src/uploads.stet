@@ -149,6 +149,19 @@ fn new_positions(uploaded: [Position], take known: Map<Text, Position>) -> List<
   added
 }
 
+data LabeledRow is Row { id: PositionId, label: Text, kind: Kind }
+
+// Has the deal's positions that have one of `labels`, once each. `offset 0` keeps each a lookup by
+// key. With `= any`, Postgres might take the deal for a small one, and test every label at every
+// position.
+fn labeled(deal: LockedDeal, labels: [Text]) -> sql.Rows<LabeledRow> {
+  """
+    select found.* from (select distinct unnest({labels}::text[]) as label) asked, lateral (
+      select p.id, p.label, p.kind from {access.positions()} p
+      where p.deal_id = {deal.id} and p.label = asked.label offset 0) found
+    """
+}
+
 data ExploredRow is Row { label: Label, kind: Kind, names: List<MoveName>, targets: List<Label> }
 
 fn load_explored(edit tx: Tx, deal: LockedDeal, labels: [Label]) -> Map<Text, Position> {
@@ -159,8 +172,7 @@ fn load_explored(edit tx: Tx, deal: LockedDeal, labels: [Label]) -> Map<Text, Po
       array(
         select (select t.label from {positions} t where t.id = m.to_id)
         from {moves} m where m.from_id = p.id order by m.number) as targets
-    from {positions} p
-    where p.deal_id = {deal.id} and p.label = any({labels}) and p.kind <> 'unexplored'
+    from {labeled(deal, labels)} p where p.kind <> 'unexplored'
     """)
   Map.of(
     rows,
@@ -180,7 +192,6 @@ fn load_explored(edit tx: Tx, deal: LockedDeal, labels: [Label]) -> Map<Text, Po
 
 data PositionRow is Row { deal_id: Int, label: Text, kind: Kind }
 data MoveRow is Row { from_id: PositionId, number: Int, name: Text, to_id: PositionId }
-data LabelRow is Row { label: Text, id: PositionId }
 
 // Saves positions that weren't explored until now, and returns their ids. Each label that their
 // moves lead to gets a row too, which is unexplored until somebody uploads it.
@@ -197,9 +208,7 @@ fn save(edit tx: Tx, deal: LockedDeal, added: [Position]) -> List<PositionId> {
     kinds.map((label, kind) => PositionRow { deal_id: deal.id, label, kind }),
     "(deal_id, label) do update set kind = excluded.kind where excluded.kind <> 'unexplored'",
   )
-  rows = tx.all<LabelRow>(
-    "select label, id from {positions} where deal_id = {deal.id} and label = any({kinds.keys()})"
-  )
+  rows = tx.all<LabeledRow>("select * from {labeled(deal, kinds.keys())} p")
   ids = Map.of(rows, row => (row.label, row.id))
 
   var moves = List<MoveRow>()

@@ -53,5 +53,8 @@ with running() as server:
             assert server.upload(client, "wide", positions) == {"added": len(positions)}
             assert server.upload(client, "wide", positions) == {"added": 0}
 
+    with timed("the most repeats of a label that has the most moves"):
+        assert server.upload(client, "wide", [position("hub", {})] * 96_000, 409)["code"] == "position_differs"
+
     server.call(player, "PUT", "/deals/wide/attempts/1", {"moves": ["0"]})
     assert int(server.call(player, "GET", "/deals/wide/hint")["next_move"], 16) >= len(dead_ends)

@@ -13,7 +13,7 @@ from service import position, run_sql, running, times_side_by_side
 # How many first deals there are, how many positions each has, and how many moves each of those has.
 SIZES = [(60, 1, 1), (1, 60, 1), (1, 4, 13), (1, 1, 100)]
 
-LENGTH = 3_000
+LENGTH = 4_000
 LINE = [position(str(i), {"on": str(i + 1)}) for i in range(LENGTH)]
 FAN = [position("fan", {f"m{i}": f"u{i}" for i in range(30_000)})]
 
@@ -55,6 +55,7 @@ STEPS = {
     "a player's calls": Site.play,
     "a client's list": lambda site: site.server.call(site.client, "GET", "/deals/line/wanted"),
     "the line's dead end": lambda site: site.upload("line", [position(str(LENGTH), {})]),
+    "a line to a win": lambda site: site.upload("won", LINE + [position(str(LENGTH), {}, is_win=True)]),
 }
 
 slowed = []
