@@ -42,7 +42,7 @@
 - Verdicts aren't shown to game clients or the operator. A client can issue its own players' tokens, and can infer something from its lists, so it's trusted not to peek.
 - Players' calls aren't rationed. Only their size is limited.
 - Two clients' players are different people, even under the same name. Replacing a client's token leaves its uploads as they are, and its players' tokens too, unless `end_players` is `true`.
-- An `end_players` that's blank gets 400, so that it's never taken for `false` by mistake.
+- An `end_players` that's anything but `true` or `false` gets 400, even if it's blank.
 - A request for a player's token that `end_players` overtakes gets 401, or else a token that has already ended. It never ends one that's been issued since.
 - A replaced token gets 401, even on a call that was already waiting its turn. Only a call whose turn had come may go on to its end, and a read that takes over 15 s may be stopped even so.
 - Nothing is ever deleted.

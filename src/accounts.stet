@@ -12,16 +12,18 @@ pub fn add_routes(edit router: http.Router<Identity>) {
   router.change("POST /players/:name/token", issue_player_token)
 }
 
-data Asked is http.Query { end_players: Bool = false }
+// A Bool would take other words too, such as "on" and "0".
+type TrueOrFalse = Text where it == "true" or it == "false"
+data Asked is http.Query { end_players: TrueOrFalse = "false" }
 
 // Beginning a new generation ends all of the client's players' tokens, however many there are.
 fn issue_client_token(operator: Operator, edit tx: Tx, name: Name, asked: Asked) -> http.Response {
   token = auth.new_token()
+  step = if asked.end_players == "true" { 1 } else { 0 }
   tx.execute("""
     insert into {access.clients(operator)} (name, token_hash) values ({name}, {token.hash})
     on conflict (name) do update
-    set token_hash = excluded.token_hash,
-      generation = client.generation + case when {asked.end_players} then 1 else 0 end
+    set token_hash = excluded.token_hash, generation = client.generation + {step}
     """)
   http.json_with_token(201, "token", token)
 }

@@ -1855,7 +1855,7 @@ test "the operator can end the tokens of a client's players, who keep their game
 test "end_players is true or false, and anything else replaces nothing" {
   with_server(() => {
     (ann, app) = player_on_train()
-    for value in ["maybe", "", "true&end_players=false"] {
+    for value in ["maybe", "", "1", "off", "TRUE", "true&end_players=false"] {
       expect replace_token("app", "?end_players={value}").status() == 400
     }
 
