@@ -1,0 +1,43 @@
+#!/usr/bin/env python3
+"""Asks for the longest hints and review that a deal can have, which come to 300 MB each.
+
+It takes a few minutes. Run it with the built program in PROGRAM and an empty database in DATABASE_URL.
+"""
+import pathlib
+import sys
+
+sys.dont_write_bytecode = True
+sys.path.insert(0, str(pathlib.Path(__file__).parent.parent / "test"))
+from service import position, running, timed
+
+LAST = 499_999
+NAME = "\x1f" * 100  # No name takes more room in JSON.
+
+
+def hint(at, verdict, field):
+    return {"position": str(at), "verdict": verdict, "next_move": NAME, field: [NAME] * (LAST - at)}
+
+
+with running() as server:
+    client = server.add_client("app")
+    player = server.add_player(client, "ann")
+    server.call(client, "PUT", "/deals/line", {"start": "0"})
+
+    # From the far end first, so that no upload has to solve an earlier one again.
+    for first in reversed(range(0, LAST, 6_000)):
+        part = range(first, min(first + 6_000, LAST))
+        server.upload(client, "line", [position(str(i), {NAME: str(i + 1)}) for i in part])
+    server.call(player, "PUT", "/deals/line/attempts/1", {"moves": [], "give_up": True})
+
+    with timed("the moves worth trying"):
+        assert server.call(player, "GET", "/deals/line/hint") == hint(0, "unknown", "worth_trying")
+
+    server.upload(client, "line", [position(str(LAST), {}, is_win=True)])
+    for at in [0, LAST - 300_000]:
+        with timed(f"the hint for {at}"):
+            assert server.call(player, "GET", f"/deals/line/hint?position={at}") == hint(at, "winnable", "winning_moves")
+
+    with timed("the review"):
+        assert server.call(player, "GET", "/deals/line/attempts/1/review") == {
+            "outcome": "still_winnable", "last_winnable": {"after_moves": 0, **hint(0, "winnable", "winning_moves")},
+        }
