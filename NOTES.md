@@ -18,6 +18,7 @@
 12. My list of attempts never contradicts my reviews.
 13. A save with an old revision never changes my attempt, whatever order my saves arrive in.
 14. Once the operator has ended a client's players' tokens, none that was issued with an earlier client token works.
+15. Every hint and review that's open to me is answered in full.
 
 ## Other rules
 - Labels and names are compared byte for byte, and can't hold a NUL. A label means nothing outside its deal.

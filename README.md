@@ -129,6 +129,8 @@ An upload solves again only the positions that can reach it. A game of 100 posit
 
 A player's list of 1,000 attempts, each of 10,000 moves with the longest names, takes about 0.6 s. It doesn't take turns, so 20 of those at once can hold every connection, and keep other calls waiting for about 2 s.
 
+A hint or a review has its whole line, however long. The longest, of 500,000 moves whose names JSON has to escape, comes to 300 MB, and takes about 4 s and 700 MB. Those don't take turns either, so 20 at once can keep other calls waiting for about 15 s. A copy that hasn't the memory for one answers 503 or 507.
+
 A client's list that isn't empty reads its whole deal. On the largest that has room, with 399,999 explored positions, 1,999,999 moves and the longest labels and names, it takes 6 to 10 s and about 250 MB. Each 100,000 ended attempts add about 2 s. A copy makes two lists at once, and one that waits 2 minutes for its turn gets `busy`. Keep `SQL_POOL` at 5 or more, or lists and uploads together can leave no connection for players.
 
 ## What's proved, and what isn't
@@ -180,7 +182,8 @@ SQL follows an attempt's moves, so it's only tested that an illegal one is spott
 - A player's list of attempts has all of theirs at that deal and no others, and agrees with their reviews after each upload and save. One that saves land in is true of one moment, and it reads no verdict while their hints are closed.
 - A save with an old revision changes nothing, whether saves arrive in a random order or all at once.
 - Once the operator has ended a client's players' tokens, none that an earlier client token issued works, even if that call was under way.
+- The longest hints and reviews come whole.
 - A player whose hints are closed gets the same bytes from every route, whether a position is a win or a dead end, until they end an attempt there. Nothing beyond a win is read for them, which is checked on every call, and test/timing.py compares how long it takes to refuse a move after each. Other timing isn't compared. They can still learn which moves are legal, and which positions have been uploaded.
 - Uploads survive crashes and races, through one copy of the server or two, and players are kept apart.
 - No other route waits for uploads, no player's call waits for clients' lists, and a call that's waiting its turn is refused once its token is replaced.
-- test/solitaire.py has 160 players explore a small Klondike through two copies of the server, and checks their reviews against the game's rules. It also has a client settle reviews from its lists. test/largest.py, test/history.py and the scripts in slow/ try the limits, test/lists.py times a player beside many of a client's lists, and test/growth.py checks that a player's calls cost in step with their moves. test/other_deals.py checks that the shape of earlier deals slows no call.
+- test/solitaire.py has 160 players explore a small Klondike through two copies of the server, and checks their reviews against the game's rules. It also has a client settle reviews from its lists. test/largest.py, test/history.py, test/long_lines.py and the scripts in slow/ try the limits, test/lists.py and test/crowded.py try a player beside many of a client's lists and uploads, and test/growth.py checks that a player's calls cost in step with their moves. test/other_deals.py checks that the shape of earlier deals slows no call.

@@ -2,6 +2,7 @@
 import error
 import format
 import json { Json }
+import serving
 import sql { Row }
 import server/db { Tx }
 import server/http
@@ -13,9 +14,23 @@ import ./names { Label, Name }
 import ./solver { PositionId }
 import ./turning { Outcome }
 
+// A line can go through every position of a full deal, and come to 300 MB of JSON.
 pub fn add_routes(edit router: http.Router<Identity>) {
-  router.query("GET /deals/:deal/hint", show_hint)
-  router.query("GET /deals/:deal/attempts/:number/review", show_review)
+  router.with(http.Options { memory: 2 << 30, cpu: 30s, time_limit: 5m }, group => {
+    group.query("GET /deals/:deal/hint", show_hint)
+    group.query("GET /deals/:deal/attempts/:number/review", show_review)
+  })
+}
+
+// The transaction is idle while a line is taken in and written out. On a busy core, that can be for
+// longer than the usual 3 s, after which the database would end it.
+fn allow_long_lines(edit tx: Tx) {
+  _ = tx.one<Text>("select set_config('idle_in_transaction_session_timeout', '1min', true)")
+}
+
+// Other calls on this core mustn't wait for a long line to be written out.
+fn reply_with<T: Json>(answer: T) -> http.Response {
+  serving.yielding(() => http.json(200, json.encode(answer)))
 }
 
 data Hint is Json {
@@ -31,14 +46,15 @@ data Hint is Json {
 
 data Asked is http.Query { position: Label? = none }
 
-fn show_hint(player: Player, edit tx: Tx, deal: Name, asked: Asked) -> Hint {
+fn show_hint(player: Player, edit tx: Tx, deal: Name, asked: Asked) -> http.Response {
   found = access.find_deal(edit tx, deal)
   open = access.open_hints(edit tx, player, found)
+  allow_long_lines(edit tx)
   label: Str = if asked.position is some(named) { named } else { found.start }
   id = tx.one<PositionId>(
     "select id from {access.positions()} where deal_id = {found.id} and label = {label}"
   ) else fail error.new(404, "No upload mentions that position.", code: "no_such_position")
-  hint_at(edit tx, open, standings(edit tx, open, [id])[0])
+  reply_with(hint_at(edit tx, open, standings(edit tx, open, [id])[0]))
 }
 
 data Milestone is Json { after_moves: Int, hint: format.Flat<Hint> }
@@ -53,21 +69,22 @@ data Review is Json {
 }
 
 // A review is worked out afresh each time, so it sharpens as others explore.
-fn show_review(player: Player, edit tx: Tx, deal: Name, number: AttemptNumber) -> Review {
+fn show_review(player: Player, edit tx: Tx, deal: Name, number: AttemptNumber) -> http.Response {
   found = access.find_deal(edit tx, deal)
   open = access.open_hints(edit tx, player, found)
+  allow_long_lines(edit tx)
   attempt = attempts.find(edit tx, player, found, number)
   passed = standings(edit tx, open, attempt.position_ids)
   verdicts = passed.map(standing => standing.verdict)
   points = turning.turning_points(verdicts)
-  Review {
+  reply_with(Review {
     outcome: turning.outcome(verdicts, ends_at_win: attempt.state is :won),
     losing_move: turning.losing_move(verdicts)
       .map(n => LosingMove { number: n, name: attempt.moves[n - 1] }),
     last_winnable: milestone(edit tx, open, passed, points.last_winnable),
     first_unknown: milestone(edit tx, open, passed, points.first_unknown),
     first_lost: milestone(edit tx, open, passed, points.first_lost),
-  }
+  })
 }
 
 fn milestone(edit tx: Tx, open: HintsOpen, passed: [Standing], at: Size?) -> Milestone? {
