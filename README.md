@@ -123,7 +123,9 @@ Go round again until the list is empty. Ann's review is now `slipped`, at `left`
 ## Limits
 A label has up to 512 bytes, and any name up to 100. An upload has up to 4 MiB, and a deal up to 500,000 explored positions and 2,500,000 moves. A player has attempts 1 to 1,000 at each deal, each of up to 10,000 moves and 2 MiB.
 
-Uploads to one deal take turns, and one that waits 2 minutes for that gets `busy`. All uploads together use at most half of a copy's connections to the database (`SQL_POOL`, 16), so it works on 7 deals at once.
+Uploads to one deal take turns. One that waits 2 minutes behind others in the same copy gets `busy`. That doesn't cover its wait for a connection, or for the deal's lock while another copy or program holds it. It may wait longer for those and still succeed, up to 5 minutes in all.
+
+All uploads together use at most half of a copy's connections to the database (`SQL_POOL`, 16). An upload can also wait for one to another deal, through any copy, since they take turns to have their verdicts checked as they commit. During a 28 s upload, one-position uploads to other deals waited up to 7 s, and a larger one holds them up for longer.
 
 An upload solves again only the positions that can reach it. A game of 100 positions takes about 0.1 s. In the worst case, where a full deal is one great loop, an upload takes about 15 s, or 50 s if it changes every verdict.
 
