@@ -1,7 +1,7 @@
 # Notes
 
 ## Open questions
-- What should a player's list of attempts show while all of them are still in play? The ticket gives every attempt an `outcome`, but rule 4 forbids that until one has ended. For now those attempts are listed with no `outcome` or `losing_move`. The other choice is 403 `hints_withheld`, as for a review, but then a new phone couldn't find the game in play.
+None.
 
 ## Rules that must always hold
 1. I'm never told that a position is lost unless everything that I could reach from it has been fully explored, and none of it is a win.
