@@ -183,7 +183,7 @@ SQL follows an attempt's moves, so it's only tested that an illegal one is spott
 - So does each client's list, which attempts still in play and other clients' players don't change. A position has the same way in every list, and a list that an upload lands in is true of the deal before it or after it.
 - A player's list of attempts has all of theirs at that deal and no others, and agrees with their reviews after each upload and save. One that saves land in is true of one moment, and it reads no verdict while their hints are closed.
 - A save with an old revision changes nothing, whether saves arrive in a random order or all at once.
-- Once the operator has ended a client's players' tokens, none that an earlier client token issued works, even if that call was under way.
+- Once the operator has ended a client's players' tokens, none that an earlier client token issued works, even if that call was under way. test/thief.py checks that such calls can't keep the operator waiting.
 - The longest hints and reviews come whole.
 - A player whose hints are closed gets the same bytes from every route, whether a position is a win or a dead end, until they end an attempt there. Nothing beyond a win is read for them, which is checked on every call, and test/timing.py compares how long it takes to refuse a move after each. Other timing isn't compared. They can still learn which moves are legal, and which positions have been uploaded.
 - Uploads survive crashes and races, through one copy of the server or two, and players are kept apart.

@@ -31,19 +31,16 @@ fn account_id(identity: Identity) -> Text {
   }
 }
 
-// A game that's trusted to tell the truth about the rules. `generation` is read along with its
-// token, so a call that the operator overtakes can only issue a player's token that has already
-// ended.
-pub check GameClient { pub id: Int, token_hash: [u8; 32], pub generation: Int }
+// A game that's trusted to tell the truth about the rules.
+pub check GameClient { pub id: Int, token_hash: [u8; 32] }
 
 pub GameClient is verbs.Caller<Identity> {
   checks = ["client"]
   fn admit(take by: SignedIn<Identity>, _given: (), edit tx: Tx) -> GameClient {
     :client(token) = by.id else fail error.forbidden()
-    generation = tx.one<Int>(
-      "select generation from {Clients.rows()} where token_hash = {token.hash}"
-    ) else fail replaced()
-    GameClient { id: token.owner_id, token_hash: token.hash, generation }
+    client = GameClient { id: token.owner_id, token_hash: token.hash }
+    client.check_token(edit tx)
+    client
   }
 }
 
@@ -54,7 +51,7 @@ fn GameClient.check_token(self, edit tx: Tx) {
     else fail replaced()
 }
 
-pub fn replaced() -> error.Error { error.new(401, "That token has been replaced.") }
+fn replaced() -> error.Error { error.new(401, "That token has been replaced.") }
 
 pub check Player { owner: auth.Owner }
 
@@ -108,7 +105,20 @@ fn find_by_token(take hash: [u8; 32]) -> auth.LookupResult<Identity> {
 pub type Clients {}
 Clients is tables.Shared { name = "client" }
 
-pub fn clients(_: Operator) -> sql.Writable<Clients, sql.Everyone> { Clients.rows() }
+// Waits for the calls that are issuing that client's players' tokens, and holds up any more. This
+// lock is given out in order. The row's own isn't, so a thief's calls could keep going ahead.
+pub fn lock_client(edit tx: Tx, _: Operator, name: Str) -> sql.Writable<Clients, sql.Everyone> {
+  tx.execute("select pg_advisory_xact_lock(id) from {Clients.rows()} where name = {name}")
+  Clients.rows()
+}
+
+// Returns the client's generation. Neither that nor its token can change until the transaction
+// ends.
+pub fn hold_generation(edit tx: Tx, client: GameClient) -> Int {
+  tx.execute("select pg_advisory_xact_lock_shared({client.id})")
+  tx.one<Int>("select generation from {Clients.rows()} where token_hash = {client.token_hash}")
+    else fail replaced()
+}
 
 pub type Players {}
 

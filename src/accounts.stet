@@ -20,8 +20,9 @@ data Asked is http.Query { end_players: TrueOrFalse = "false" }
 fn issue_client_token(operator: Operator, edit tx: Tx, name: Name, asked: Asked) -> http.Response {
   token = auth.new_token()
   step = if asked.end_players == "true" { 1 } else { 0 }
+  clients = access.lock_client(edit tx, operator, name)
   tx.execute("""
-    insert into {access.clients(operator)} (name, token_hash) values ({name}, {token.hash})
+    insert into {clients} (name, token_hash) values ({name}, {token.hash})
     on conflict (name) do update
     set token_hash = excluded.token_hash, generation = client.generation + {step}
     """)
@@ -30,15 +31,12 @@ fn issue_client_token(operator: Operator, edit tx: Tx, name: Name, asked: Asked)
 
 fn issue_player_token(client: GameClient, edit tx: Tx, name: Name) -> http.Response {
   token = auth.new_token()
-  issued = tx.execute_and_count("""
+  generation = access.hold_generation(edit tx, client)
+  tx.execute("""
     insert into {access.own_players(client)} (client_id, name, token_hash, generation)
-    values ({client.id}, {name}, {token.hash}, {client.generation})
+    values ({client.id}, {name}, {token.hash}, {generation})
     on conflict (client_id, name) do update
     set token_hash = excluded.token_hash, generation = excluded.generation
-    where player.generation <= excluded.generation
     """)
-
-  // A call from an earlier generation mustn't end a token that's been issued since.
-  if issued == 0 { fail access.replaced() }
   http.json_with_token(201, "token", token)
 }

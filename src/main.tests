@@ -1962,8 +1962,7 @@ test "no token works that a thief was issuing, through either copy, as players' 
   })
 }
 
-// The thief's calls have been let in, and are held up just before they save. The client's own call
-// is then held up behind them, and they may land in any order.
+// The thief's calls have been let in, and are held up just before they save.
 test "a thief's late call gets no working token, and doesn't end one that was issued since" {
   set_time_limit(120s)
   with_server(() => {
@@ -1987,6 +1986,20 @@ test "a thief's late call gets no working token, and doesn't end one that was is
 
     expect_nothing_stolen(replies)
     expect history_of(ann).status() == 200
+  })
+}
+
+test "a request for a player's token that's waiting for the operator is refused" {
+  with_server(() => {
+    app = add_client("app")
+    query = each("", "?end_players=true")
+    replies = beside_lock(
+      "lock table client in exclusive mode",
+      () => [replace_token("app", query)],
+      () => { expect app.post("/players/ann/token", "").status() == 401 },
+    )
+
+    expect replies[0].status() == 201 and column("select name from player") == ""
   })
 }
 
