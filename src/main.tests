@@ -9,30 +9,16 @@ import server/db { Schema }
 import server/scenarios { Reply, TestClient, anonymous, as_user, main_host }
 import server/test_db
 import server/two_worlds
+import ./scenes/helpers {
+  SeenAttempt, Sent, SentMove, SentPosition, add_client, add_player, ask, beside_lock,
+  beside_slow_lists, beside_slow_uploads, client_with_deal, column, expect_refused, fake_keys,
+  fetch, hint, history_of, hold, nothing_wanted, operator, play, player_of, player_on_train,
+  player_who_can_wait, players_at_fork, review, save, stored_outlooks, stored_positions,
+  through_second_copy, upload, upload_named, with_connections, with_server, with_token,
+}
 
 with scenarios
-
-const admin_token: Str = "the operator's token for tests"
-
-// The test database accepts any client, so its password is empty.
-with Keys, KeyChecks =
-  FakeKeys.with_keys([("DATABASE_URL", "".bytes), ("ADMIN_TOKEN", admin_token.bytes)])
-
-fn with_server(scene: fn()) { test_db.run(main, database.Migrations.steps, scene) }
-
-fn with_token(name: Str, token: Str) -> TestClient {
-  as_user(name).with_header("authorization", "Bearer {token}")
-}
-
-fn operator() -> TestClient { with_token("operator", admin_token) }
-
-fn add_client(name: Str) -> TestClient {
-  with_token(name, operator().post("/clients/{name}/token", "").text_at("token"))
-}
-
-fn add_player(client: TestClient, name: Str) -> TestClient {
-  with_token(name, client.post("/players/{name}/token", "").text_at("token"))
-}
+with Keys, KeyChecks = fake_keys()
 
 // ## Accounts
 
@@ -93,37 +79,6 @@ test "when clients announce a new deal at once, they're all told of the same sta
 }
 
 // ## Uploads
-
-// Returns a client that has announced the deal "daily", which starts at "a".
-fn client_with_deal() -> TestClient {
-  app = add_client("app")
-  expect app.put("/deals/daily", `{"start":"a"}`).status() == 200
-  app
-}
-
-data SentMove is Json { name: Text, to: Text }
-data SentPosition is Json { label: Text, is_win: Bool, moves: List<SentMove> }
-data Sent is Json { positions: List<SentPosition> }
-
-// In "a b c, b, c!", a has the moves ab and ac, b is a dead end, and c is a win.
-fn upload(client: TestClient, graph: Str, deal: Str = "daily") -> Reply {
-  positions = graph.split(',').map(line => {
-    words = line.words().list()
-    label = words[0].trim_suffix("!")
-    moves = words[1..].map(to => SentMove { name: "{label}{to}", to })
-    SentPosition { label, is_win: words[0].ends_with("!"), moves }
-  })
-
-  client.post("/deals/{deal}/positions", json.encode(Sent { positions }))
-}
-
-fn column(query: Sql) -> Text {
-  test_db.rows(query).map(row => row[0] else panic("the query returned a null")).join(", ")
-}
-
-fn stored_positions() -> Text {
-  column("select label || ' ' || kind from position order by label")
-}
 
 test "uploads are joined by label, and a repeat adds nothing" {
   with_server(() => {
@@ -187,13 +142,6 @@ test "a full deal refuses new positions, and still takes a repeat" {
 }
 
 // ## Outlooks
-
-fn stored_outlooks() -> Text {
-  column("""
-    select concat_ws(' ', label, verdict, steps)
-    from position join outlook on position_id = id order by deal_id, label
-    """)
-}
 
 test "a loop is lost only once its last way out has been explored" {
   with_server(() => {
@@ -303,12 +251,6 @@ test "uploads that arrive together are all joined" {
     expect stored_outlooks()
       == "a winnable 2, b winnable 3, c winnable 1, d lost, d2 lost, e winnable 0"
   })
-}
-
-// Starts a second copy of the server on the same database, and returns `client` set to call it.
-fn through_second_copy(client: TestClient) -> TestClient {
-  main_host().start_service("PORT=9090")
-  client.with_port(9090)
 }
 
 // Each copy has a queue of its own, so only the deal's lock keeps these apart.
@@ -429,24 +371,7 @@ test "the database refuses a move that doesn't come with its position" {
   })
 }
 
-fn expect_refused(rule: Str, statement: sql.Statement) {
-  expect db.execute(statement) fails e and "{e.detail()}".contains(rule)
-}
-
 // ## Attempts
-
-// `moves` is like "ab bc".
-fn play(player: TestClient, moves: Str, give_up: Bool = false, number: Int = 1) -> Reply {
-  body = json.object().put("moves", moves.words().map(move => copy move)).put("give_up", give_up)
-  player.put("/deals/daily/attempts/{number}", body.finish())
-}
-
-// Returns a player of the deal "daily", which has `graph` uploaded, and their client.
-fn player_of(graph: Str) -> (TestClient, TestClient) {
-  app = client_with_deal()
-  expect upload(app, graph).status() == 200
-  (add_player(app, "ann"), app)
-}
 
 test "an attempt ends at a win, with no moves left, or when the player gives up" {
   with_server(() => {
@@ -533,39 +458,6 @@ test "when two devices end an attempt at once, only one ending is kept" {
 }
 
 // ## Revisions
-
-// Returns Ann and her client, at a deal that's stuck to the left and won to the right.
-fn player_on_train() -> (TestClient, TestClient) {
-  app = client_with_deal()
-  upload_named(app, "a left:b right:w wait:a, b, w!")
-  (add_player(app, "ann"), app)
-}
-
-data SentSave is Json { moves: List<Text>, give_up: Bool, revision: Int? }
-data SeenAttempt is Json { state: Text, moves: List<Text>, revision: Int? }
-
-// Like `play`, with a revision. Returns something like "playing 50 at 2" or "409 stale_save".
-fn save(
-  player: TestClient,
-  moves: Str,
-  revision: Int?,
-  give_up: Bool = false,
-  number: Int = 1,
-) -> Text {
-  sent = SentSave { moves: moves.words().map(move => copy move), give_up, revision }
-  in_short(player.put("/deals/daily/attempts/{number}", json.encode(sent)))
-}
-
-fn fetch(player: TestClient, number: Int = 1) -> Text {
-  in_short(player.get("/deals/daily/attempts/{number}"))
-}
-
-fn in_short(reply: Reply) -> Text {
-  if reply.status() is 400 | 401 { return "{reply.status()}" }
-  if reply.status() != 200 { return "{reply.status()} {reply.text_at("code")}" }
-  seen = json.decode_strict<SeenAttempt>(reply.body)
-  "{seen.state} {seen.moves.size}" + (seen.revision.map(revision => " at {revision}") else "")
-}
 
 test "a late repeat of a save loses no moves, and an undo still works" {
   with_server(() => {
@@ -716,10 +608,6 @@ test "whatever order saves arrive in, one with an old revision changes nothing" 
 
 // ## Hints
 
-fn hint(player: TestClient, position: Str) -> Reply {
-  player.get("/deals/daily/hint?position={position.percent_encode()}")
-}
-
 test "hints are withheld until that player has ended an attempt at that deal" {
   with_server(() => {
     (ann, app) = player_of("a b c d, b b, c!, d")
@@ -836,10 +724,6 @@ test "labels and moves are opaque, whatever they hold" {
 
 // ## Reviews
 
-fn review(player: TestClient, number: Int = 1) -> Reply {
-  player.get("/deals/daily/attempts/{number}/review")
-}
-
 test "a review sharpens as others explore, until it names the move that lost" {
   with_server(() => {
     (ann, _) = player_of("a b x, b c y, c d z, d d")
@@ -914,32 +798,6 @@ test "nobody else can review an attempt" {
 }
 
 // ## Wanted positions
-
-fn ask(client: TestClient, query: Str = "") -> Reply { client.get("/deals/daily/wanted{query}") }
-
-// Like `upload`, for moves that have names of their own. In "a left:b, b!", left leads from a to b.
-fn upload_named(client: TestClient, graph: Str) {
-  positions = graph.split(',').map(line => {
-    words = line.words().list()
-    moves = words[1..].map(move => {
-      (name, to) = move.cut(':')
-      SentMove { name, to: to else panic("{move} leads nowhere") }
-    })
-
-    SentPosition { label: words[0].trim_suffix("!"), is_win: words[0].ends_with("!"), moves }
-  })
-
-  expect client.post("/deals/daily/positions", json.encode(Sent { positions })).status() == 200
-}
-
-// Returns Ann, Bob and their client, at a deal that's unknown to the left and won to the right.
-fn players_at_fork() -> (TestClient, TestClient, TestClient) {
-  app = client_with_deal()
-  upload_named(app, "a left:b right:w, b x:c y:u2, c p:u1 q:e, e r:u0, w!")
-  (add_player(app, "ann"), add_player(app, "bob"), app)
-}
-
-const nothing_wanted: Str = `{"unsettled":0,"has_room":true,"positions":[]}`
 
 data SeenPosition is Json { position: Text, moves: List<Text> }
 data SeenList is Json { unsettled: Int, has_room: Bool, positions: List<SeenPosition> }
@@ -1143,10 +1001,6 @@ test "a deal has no room to explore at 400,000 positions or 2,000,000 moves, but
 
 // ## A player's list of attempts
 
-fn history_of(player: TestClient, deal: Str = "daily") -> Reply {
-  player.get("/deals/{deal}/attempts")
-}
-
 const no_attempts: Str = `{"attempts":[]}`
 
 data SeenSummary is Json {
@@ -1171,13 +1025,6 @@ fn at_a_glance(player: TestClient, deal: Str = "daily") -> List<Text> {
     if seen.losing_move is some(move) { line.add(" at {move.number} {move.name}") }
     line
   })
-}
-
-// Returns Ann and her client, at a deal that's won to the right, and hangs on u to the left.
-fn player_who_can_wait() -> (TestClient, TestClient) {
-  app = client_with_deal()
-  upload_named(app, "a left:b right:w wait:a, b x:c y:u, c, w!")
-  (add_player(app, "ann"), app)
 }
 
 fn play_three_games(player: TestClient) {
@@ -1635,43 +1482,6 @@ test "after each upload, each client's list is right for its own players' ended 
 
 // ## Beside slow uploads
 
-// For that long, any call that needs what's locked is held up, as it would be by a large deal.
-fn hold(lock: sql.Statement, span: Duration = 20s) {
-  with db.Pool = db.new_pool(), db.Db = test_db.of_scene() {
-    db.bulk_transaction(tx => {
-      _ = tx.execute_and_count(lock)
-      _ = tasks.sleep(span)
-    })
-  }
-}
-
-// Calls `meanwhile` once `calls` have begun, and long before any of them can end.
-fn beside_lock(
-  lock: sql.Statement,
-  calls: concurrent fn() -> List<Reply>,
-  meanwhile: fn(),
-  span: Duration = 20s,
-) -> List<Reply> {
-  (_, _, replies) = tasks.all(
-    () => {
-      _ = tasks.sleep(2s)
-      meanwhile()
-    },
-    () => hold(lock, span),
-    () => {
-      _ = tasks.sleep(1s)
-      calls()
-    },
-  )
-
-  replies
-}
-
-// Any upload is held up just before it saves its outlooks.
-fn beside_slow_uploads(uploads: concurrent fn() -> List<Reply>, meanwhile: fn()) -> List<Reply> {
-  beside_lock("lock table outlook in exclusive mode", uploads, meanwhile)
-}
-
 test "a deal can be announced again during an upload to it" {
   with_server(() => {
     app = client_with_deal()
@@ -1769,8 +1579,8 @@ test "wherever a call waits, a token that's replaced meanwhile changes nothing" 
   )
 
   // Of three connections, transactions get one.
-  pool = if wait_at is :connection { "SQL_POOL=3" } else { "SQL_POOL=16" }
-  test_db.run(main, database.Migrations.steps, settings: [pool], () => {
+  connections = if wait_at is :connection { 3 } else { 16 }
+  with_connections(connections, () => {
     (ann, app) = player_of("a")
     (rival, ahead) = (add_client("rival"), if wait_at is :uploads_share { 8 } else { 1 })
     for i in 0..ahead { _ = rival.put("/deals/old{i}", `{"start":"a"}`) }
@@ -2065,17 +1875,11 @@ test "a player's list reads no verdict while their hints are closed" {
   })
 }
 
-// Any list is held up once it has a connection, and so is any upload. That's for under 15 s, after
-// which the library may sign a list in again, and stop even one that's under way.
-fn beside_slow_lists(calls: concurrent fn() -> List<Reply>, meanwhile: fn()) -> List<Reply> {
-  beside_lock("lock table outlook in access exclusive mode", calls, meanwhile, span: 10s)
-}
-
 // A call that reads verdicts would wait for the test's own lock, so test/lists.py tries those.
 test "however many lists are under way, and uploads too, no player's call waits for them" {
   set_time_limit(120s)
-  (pool, upload_count) = (each(5, 6, 8, 16), each(0, 10))
-  test_db.run(main, database.Migrations.steps, settings: ["SQL_POOL={pool}"], () => {
+  (connections, upload_count) = (each(5, 6, 8, 16), each(0, 10))
+  with_connections(connections, () => {
     (ann, app) = player_of("a b")
     _ = play(ann, "", give_up: true)
     for i in 0..upload_count { _ = app.put("/deals/old{i}", `{"start":"a"}`) }

@@ -1,0 +1,240 @@
+// What the scenes share. A scene runs the real server beside an empty database, on a simulated
+// network and clock.
+import json { Json }
+import keys { FakeKeys }
+import sql
+import tasks
+import server/db { Schema }
+import server/scenarios { Reply, TestClient, as_user, main_host }
+import server/test_db
+import /src/database { Migrations }
+import /src/main
+
+// ## The server
+
+const admin_token: Str = "the operator's token for tests"
+
+// The test database accepts any client, so its password is empty.
+pub fn fake_keys() -> FakeKeys {
+  FakeKeys.with_keys([("DATABASE_URL", "".bytes), ("ADMIN_TOKEN", admin_token.bytes)])
+}
+
+pub fn with_server(scene: fn()) { with_connections(16, scene) }
+
+// Like `with_server`, with that many connections to the database.
+pub fn with_connections(count: Int, scene: fn()) {
+  test_db.run(main.main, Migrations.steps, settings: ["SQL_POOL={count}"], scene)
+}
+
+// Starts a second copy of the server on the same database, and returns `client` set to call it.
+pub fn through_second_copy(client: TestClient) -> TestClient {
+  main_host().start_service("PORT=9090")
+  client.with_port(9090)
+}
+
+// ## Callers
+
+pub fn with_token(name: Str, token: Str) -> TestClient {
+  as_user(name).with_header("authorization", "Bearer {token}")
+}
+
+pub fn operator() -> TestClient { with_token("operator", admin_token) }
+
+pub fn add_client(name: Str) -> TestClient {
+  with_token(name, operator().post("/clients/{name}/token", "").text_at("token"))
+}
+
+pub fn add_player(client: TestClient, name: Str) -> TestClient {
+  with_token(name, client.post("/players/{name}/token", "").text_at("token"))
+}
+
+// ## Deals and uploads
+
+// Returns a client that has announced the deal "daily", which starts at "a".
+pub fn client_with_deal() -> TestClient {
+  app = add_client("app")
+  expect app.put("/deals/daily", `{"start":"a"}`).status() == 200
+  app
+}
+
+pub data SentMove is Json { name: Text, to: Text }
+pub data SentPosition is Json { label: Text, is_win: Bool, moves: List<SentMove> }
+pub data Sent is Json { positions: List<SentPosition> }
+
+// In "a b c, b, c!", a has the moves ab and ac, b is a dead end, and c is a win.
+pub fn upload(client: TestClient, graph: Str, deal: Str = "daily") -> Reply {
+  positions = graph.split(',').map(line => {
+    words = line.words().list()
+    label = words[0].trim_suffix("!")
+    moves = words[1..].map(to => SentMove { name: "{label}{to}", to })
+    SentPosition { label, is_win: words[0].ends_with("!"), moves }
+  })
+
+  client.post("/deals/{deal}/positions", json.encode(Sent { positions }))
+}
+
+// Like `upload`, for moves that have names of their own. In "a left:b, b!", left leads from a to b.
+pub fn upload_named(client: TestClient, graph: Str) {
+  positions = graph.split(',').map(line => {
+    words = line.words().list()
+    moves = words[1..].map(move => {
+      (name, to) = move.cut(':')
+      SentMove { name, to: to else panic("{move} leads nowhere") }
+    })
+
+    SentPosition { label: words[0].trim_suffix("!"), is_win: words[0].ends_with("!"), moves }
+  })
+
+  expect client.post("/deals/daily/positions", json.encode(Sent { positions })).status() == 200
+}
+
+// Returns a player of the deal "daily", which has `graph` uploaded, and their client.
+pub fn player_of(graph: Str) -> (TestClient, TestClient) {
+  app = client_with_deal()
+  expect upload(app, graph).status() == 200
+  (add_player(app, "ann"), app)
+}
+
+// Returns Ann and her client, at a deal that's stuck to the left and won to the right.
+pub fn player_on_train() -> (TestClient, TestClient) {
+  app = client_with_deal()
+  upload_named(app, "a left:b right:w wait:a, b, w!")
+  (add_player(app, "ann"), app)
+}
+
+// Returns Ann and her client, at a deal that's won to the right, and hangs on u to the left.
+pub fn player_who_can_wait() -> (TestClient, TestClient) {
+  app = client_with_deal()
+  upload_named(app, "a left:b right:w wait:a, b x:c y:u, c, w!")
+  (add_player(app, "ann"), app)
+}
+
+// Returns Ann, Bob and their client, at a deal that's unknown to the left and won to the right.
+pub fn players_at_fork() -> (TestClient, TestClient, TestClient) {
+  app = client_with_deal()
+  upload_named(app, "a left:b right:w, b x:c y:u2, c p:u1 q:e, e r:u0, w!")
+  (add_player(app, "ann"), add_player(app, "bob"), app)
+}
+
+// ## A player's calls
+
+// `moves` is like "ab bc".
+pub fn play(player: TestClient, moves: Str, give_up: Bool = false, number: Int = 1) -> Reply {
+  body = json.object().put("moves", moves.words().map(move => copy move)).put("give_up", give_up)
+  player.put("/deals/daily/attempts/{number}", body.finish())
+}
+
+pub data SentSave is Json { moves: List<Text>, give_up: Bool, revision: Int? }
+pub data SeenAttempt is Json { state: Text, moves: List<Text>, revision: Int? }
+
+// Like `play`, with a revision. Returns something like "playing 50 at 2" or "409 stale_save".
+pub fn save(
+  player: TestClient,
+  moves: Str,
+  revision: Int?,
+  give_up: Bool = false,
+  number: Int = 1,
+) -> Text {
+  sent = SentSave { moves: moves.words().map(move => copy move), give_up, revision }
+  in_short(player.put("/deals/daily/attempts/{number}", json.encode(sent)))
+}
+
+pub fn fetch(player: TestClient, number: Int = 1) -> Text {
+  in_short(player.get("/deals/daily/attempts/{number}"))
+}
+
+pub fn in_short(reply: Reply) -> Text {
+  if reply.status() is 400 | 401 { return "{reply.status()}" }
+  if reply.status() != 200 { return "{reply.status()} {reply.text_at("code")}" }
+  seen = json.decode_strict<SeenAttempt>(reply.body)
+  "{seen.state} {seen.moves.size}" + (seen.revision.map(revision => " at {revision}") else "")
+}
+
+pub fn hint(player: TestClient, position: Str) -> Reply {
+  player.get("/deals/daily/hint?position={position.percent_encode()}")
+}
+
+pub fn review(player: TestClient, number: Int = 1) -> Reply {
+  player.get("/deals/daily/attempts/{number}/review")
+}
+
+pub fn history_of(player: TestClient, deal: Str = "daily") -> Reply {
+  player.get("/deals/{deal}/attempts")
+}
+
+// ## A client's wanted list
+
+pub fn ask(client: TestClient, query: Str = "") -> Reply {
+  client.get("/deals/daily/wanted{query}")
+}
+
+pub const nothing_wanted: Str = `{"unsettled":0,"has_room":true,"positions":[]}`
+
+// ## The database
+
+pub fn column(query: Sql) -> Text {
+  test_db.rows(query).map(row => row[0] else panic("the query returned a null")).join(", ")
+}
+
+pub fn stored_positions() -> Text {
+  column("select label || ' ' || kind from position order by label")
+}
+
+pub fn stored_outlooks() -> Text {
+  column("""
+    select concat_ws(' ', label, verdict, steps)
+    from position join outlook on position_id = id order by deal_id, label
+    """)
+}
+
+pub fn expect_refused(rule: Str, statement: sql.Statement) {
+  expect db.execute(statement) fails e and "{e.detail()}".contains(rule)
+}
+
+// ## Holding calls up
+
+// For that long, any call that needs what's locked is held up, as it would be by a large deal.
+pub fn hold(lock: sql.Statement, span: Duration = 20s) {
+  with db.Pool = db.new_pool(), db.Db = test_db.of_scene() {
+    db.bulk_transaction(tx => {
+      _ = tx.execute_and_count(lock)
+      _ = tasks.sleep(span)
+    })
+  }
+}
+
+// Calls `meanwhile` once `calls` have begun, and long before any of them can end.
+pub fn beside_lock(
+  lock: sql.Statement,
+  calls: concurrent fn() -> List<Reply>,
+  meanwhile: fn(),
+  span: Duration = 20s,
+) -> List<Reply> {
+  (_, _, replies) = tasks.all(
+    () => {
+      _ = tasks.sleep(2s)
+      meanwhile()
+    },
+    () => hold(lock, span),
+    () => {
+      _ = tasks.sleep(1s)
+      calls()
+    },
+  )
+
+  replies
+}
+
+// Any upload is held up just before it saves its outlooks.
+pub fn beside_slow_uploads(
+  uploads: concurrent fn() -> List<Reply>,
+  meanwhile: fn(),
+) -> List<Reply> {
+  beside_lock("lock table outlook in exclusive mode", uploads, meanwhile)
+}
+
+// Any list is held up once it has a connection, and so is any upload. That's for under 15 s, after
+// which the library may sign a list in again, and stop even one that's under way.
+pub fn beside_slow_lists(calls: concurrent fn() -> List<Reply>, meanwhile: fn()) -> List<Reply> {
+  beside_lock("lock table outlook in access exclusive mode", calls, meanwhile, span: 10s)
+}
