@@ -10,11 +10,12 @@ import server/scenarios { Reply, TestClient, anonymous, as_user, main_host }
 import server/test_db
 import server/two_worlds
 import ./scenes/helpers {
-  SeenAttempt, Sent, SentMove, SentPosition, add_client, add_player, ask, beside_lock,
-  beside_slow_lists, beside_slow_uploads, client_with_deal, column, expect_refused, fake_keys,
-  fetch, hint, history_of, hold, nothing_wanted, operator, play, player_of, player_on_train,
-  player_who_can_wait, players_at_fork, review, save, stored_outlooks, stored_positions,
-  through_second_copy, upload, upload_named, with_connections, with_server, with_token,
+  SeenAttempt, SentMove, SentPosition, add_client, add_other_deal, add_player, announce, ask,
+  beside_lock, beside_slow_lists, beside_slow_uploads, client_with_deal, column, expect_refused,
+  fake_keys, fetch, hint, history_of, hold, nothing_wanted, operator, play, player_of,
+  player_on_train, player_who_can_wait, players_at_fork, review, save, stored_outlooks,
+  stored_positions, through_second_copy, upload, upload_positions, with_connections, with_server,
+  with_token,
 }
 
 with scenarios
@@ -87,7 +88,7 @@ test "uploads are joined by label, and a repeat adds nothing" {
     expect stored_positions() == "a explored, b explored, c unexplored"
     expect upload(rival, "a c b, c! a d").body == `{"added":1}`
     expect upload(app, "c! d a").body == `{"added":0}`
-    expect app.post("/deals/daily/positions", `{"positions":[]}`).body == `{"added":0}`
+    expect upload_positions(app, []).body == `{"added":0}`
     expect stored_positions() == "a explored, b explored, c win, d unexplored"
     expect column("select name from move order by name") == "ab, ac, ba, ca, cd"
   })
@@ -181,9 +182,8 @@ test "a verdict is carried back along every move that leads to it" {
 test "a label means nothing in another deal" {
   with_server(() => {
     app = client_with_deal()
-    _ = app.put("/deals/other", `{"start":"a"}`)
     _ = upload(app, "a b")
-    _ = upload(app, "a b c, b!", deal: "other")
+    add_other_deal(app, "a b c, b!")
     expect stored_outlooks() == "a unknown 1, a winnable 1, b winnable 0"
   })
 }
@@ -611,8 +611,7 @@ test "whatever order saves arrive in, one with an old revision changes nothing" 
 test "hints are withheld until that player has ended an attempt at that deal" {
   with_server(() => {
     (ann, app) = player_of("a b c d, b b, c!, d")
-    _ = app.put("/deals/other", `{"start":"a"}`)
-    _ = upload(app, "a!", deal: "other")
+    add_other_deal(app, "a!")
     expect ann.put("/deals/other/attempts/1", `{"moves":[]}`).text_at("state") == "won"
     expect play(add_player(app, "bo"), "ac").text_at("state") == "won"
     expect hint(ann, "a").text_at("code") == "hints_withheld"
@@ -640,8 +639,7 @@ fn play_beside_secret(edit worlds: two_worlds.Worlds, graph: Str) {
   _ = play(bo, "ab", give_up: true)
 
   // Ann's hints are open at another deal.
-  _ = app.put("/deals/other", `{"start":"a"}`)
-  _ = upload(app, "a b, b", deal: "other")
+  add_other_deal(app, "a b, b")
   _ = ann.put("/deals/other/attempts/1", `{"moves":["ab"]}`)
 
   _ = worlds.secretly_either(bo, [ann], () => upload(app, "c! a"), () => upload(app, "c"))
@@ -709,8 +707,7 @@ test "labels and moves are opaque, whatever they hold" {
 
     positions.push(SentPosition { label, is_win: true, moves: [] })
     for added in [6, 0] {
-      expect app.post("/deals/daily/positions", json.encode(Sent { positions })).int_at("added")
-        == added
+      expect upload_positions(app, positions).int_at("added") == added
     }
 
     ann = add_player(app, "ann")
@@ -828,11 +825,11 @@ test "exploring what's listed works back through an attempt, until it's settled"
   with_server(() => {
     (ann, _, app) = players_at_fork()
     _ = play(ann, "left x", give_up: true)
-    upload_named(app, "u1, u0 back:c")
+    expect upload(app, "u1, u0 back:c").status() == 200
     expect listed(ask(app)) == "u2 by left y"
 
     (last, blamed) = each(("u2", `{"number":1,"name":"left"}`), ("u2!", `{"number":2,"name":"x"}`))
-    upload_named(app, last)
+    expect upload(app, last).status() == 200
     expect ask(app).body == nothing_wanted
     expect review(ann).text_at("outcome") == "slipped"
     expect review(ann).json_at("losing_move") == blamed
@@ -873,7 +870,7 @@ test "an attempt that's won, still winnable or never winnable asks for nothing" 
     expect review(bob).text_at("outcome") == "still_winnable"
     expect ask(app).body == nothing_wanted
 
-    _ = app.put("/deals/other", `{"start":"a"}`)
+    announce(app, "other")
     expect app.get("/deals/other/wanted").body == nothing_wanted
     _ = upload(app, "a a", deal: "other")
     _ = ann.put("/deals/other/attempts/1", `{"moves":[],"give_up":true}`)
@@ -894,8 +891,8 @@ test "which of two equal ways is listed doesn't depend on the one that was playe
 test "a listed way leaves out an attempt's detours, and doesn't go on past a win" {
   with_server(() => {
     app = add_client("app")
-    _ = app.put("/deals/daily", `{"start":"s"}`)
-    upload_named(app, "s a:m b:w, m stay:m on:n, n on:t, w! on:t, t go:z run:Z")
+    announce(app, "daily", start: "s")
+    expect upload(app, "s a:m b:w, m stay:m on:n, n on:t, w! on:t, t go:z run:Z").status() == 200
     _ = play(add_player(app, "ann"), "a stay stay on on", give_up: true)
     expect listed(ask(app)) == "Z by a on on run, z by a on on go"
   })
@@ -907,7 +904,7 @@ test "a list's labels are in order byte for byte, whatever they hold" {
     odd: List<Text> = [" K♠ ", `"\{a,b}'`, "%_&+", "10", "9", "NULL", "Z", "k♠", "z", "é"]
     moves = List.filled_by(odd.size, i => SentMove { name: odd[odd.size - 1 - i], to: odd[i] })
     start = SentPosition { label: "a", is_win: false, moves }
-    _ = app.post("/deals/daily/positions", json.encode(Sent { positions: [start] }))
+    _ = upload_positions(app, [start])
     _ = play(add_player(app, "ann"), "", give_up: true)
     expect seen_list(ask(app)).positions
       == moves.map(move => SeenPosition { position: move.to, moves: [move.name] })
@@ -921,7 +918,9 @@ test "a list stops at its limit, or before it has over 200,000 moves" {
     (length, most) = each((1_000, 199), (999, 200))
     line = List.filled_by(length, i => if i == 0 { "a on:1" } else { "{i} on:{i + 1}" })
     ends = List.filled_by(300, i => "u{i}")
-    upload_named(app, "{line.join(", ")}, {length} {ends.map(end => "{end}:{end}").join(" ")}")
+    expect upload(app, "{line.join(", ")}, {length} {ends.map(end => "{end}:{end}").join(" ")}")
+        .status()
+      == 200
     _ = play(add_player(app, "ann"), "", give_up: true)
     for (query, count) in [("", 100), ("?limit=", 100), ("?limit=1000", most)] {
       expect seen_list(ask(app, query)).positions
@@ -936,8 +935,7 @@ test "only the client's own players' ended attempts at that deal count as unsett
     (ann, bob, app) = players_at_fork()
     rival = add_client("rival")
     _ = add_player(rival, "ann")
-    _ = app.put("/deals/other", `{"start":"a"}`)
-    _ = upload(app, "a b", deal: "other")
+    add_other_deal(app, "a b")
     expect ann.put("/deals/other/attempts/1", `{"moves":[],"give_up":true}`).status() == 200
     _ = play(ann, "left x")
     expect ask(app).int_at("unsettled") == 0
@@ -1066,7 +1064,7 @@ test "a player's list sharpens as others explore, until it names the move that l
     (ann, app) = player_who_can_wait()
     play_three_games(ann)
     (last, blamed) = each(("u", `{"number":1,"name":"left"}`), ("u!", `{"number":2,"name":"x"}`))
-    upload_named(app, last)
+    expect upload(app, last).status() == 200
     expect history_of(ann).json_at("attempts.0")
       == `{"number":2,"state":"stuck","move_count":2,"outcome":"slipped","losing_move":`
         + blamed
@@ -1078,9 +1076,8 @@ test "a player's list sharpens as others explore, until it names the move that l
 test "a player's list has no outcomes until they've ended an attempt at that deal" {
   with_server(() => {
     (ann, app) = player_who_can_wait()
-    upload_named(app, "u")
-    _ = app.put("/deals/other", `{"start":"a"}`)
-    _ = upload(app, "a!", deal: "other")
+    expect upload(app, "u").status() == 200
+    add_other_deal(app, "a!")
     expect ann.put("/deals/other/attempts/1", `{"moves":[]}`).text_at("state") == "won"
     expect play(add_player(app, "bob"), "right").text_at("state") == "won"
 
@@ -1118,8 +1115,7 @@ test "a player's list has no attempt of another player's, or at another deal" {
     _ = play(bob, "", give_up: true, number: 2)
     expect at_a_glance(bob) == ["2 gave_up 0 still_winnable"]
 
-    _ = app.put("/deals/other", `{"start":"a"}`)
-    _ = upload(app, "a a", deal: "other")
+    add_other_deal(app, "a a")
     _ = ann.put("/deals/other/attempts/1", `{"moves":[],"give_up":true}`)
     expect at_a_glance(ann, deal: "other") == ["1 gave_up 0 never_winnable"]
     expect at_a_glance(ann) == three_games
@@ -1158,7 +1154,7 @@ test "a listed attempt has its review's outcome, wherever on it the verdicts cha
 test "a player's list names the move that was played, where two lead to the same position" {
   with_server(() => {
     app = client_with_deal()
-    upload_named(app, "a one:b two:b win:w, b, w!")
+    expect upload(app, "a one:b two:b win:w, b, w!").status() == 200
     ann = add_player(app, "ann")
     _ = (play(ann, "two"), play(ann, "one", number: 2), play(add_player(app, "bob"), "one"))
     expect at_a_glance(ann) == ["1 stuck 1 slipped at 1 two", "2 stuck 1 slipped at 1 one"]
@@ -1169,7 +1165,7 @@ test "a player's list has all 1,000 attempts, each with its own losing move" {
   set_time_limit(120s)
   with_server(() => {
     (_, app) = player_who_can_wait()
-    upload_named(app, "u")
+    expect upload(app, "u").status() == 200
     cy = add_player(app, "cy")
     for n in 1..=1_000 { _ = play(cy, "wait ".repeat(n) + "left x", number: n) }
     expect at_a_glance(cy)
@@ -1316,15 +1312,14 @@ test "after each upload, every hint and review is right for all that's been uplo
     ann = add_player(app, "ann")
 
     // Another deal has the same labels.
-    _ = app.put("/deals/other", `{"start":"a"}`)
-    expect app.post("/deals/other/positions", json.encode(Sent { positions: decoys })).status()
-      == 200
+    announce(app, "other")
+    expect upload_positions(app, decoys, deal: "other").status() == 200
 
     var pool = Pool(), attempts = List<List<Text>>()
     for batch in positions.chunks(1 + rng.below(3)) {
       // Some of what's sent has been sent before.
-      sent = Sent { positions: pool.values().filter(_ => rng.below(4) == 0) + batch }
-      expect app.post("/deals/daily/positions", json.encode(sent)).int_at("added") == batch.size
+      sent = pool.values().filter(_ => rng.below(4) == 0) + batch
+      expect upload_positions(app, sent).int_at("added") == batch.size
       for position in batch { pool[position.label] = position }
       if not pool.has("a") { continue }
 
@@ -1354,8 +1349,7 @@ test "after each upload and save, a player's list has just their attempts, as th
     players = [add_player(app, "ann"), add_player(app, "bob")]
     var pool = Pool(), saved = List.filled(2, Map<Int, (List<Text>, Text)>())
     for position in positions {
-      sent = json.encode(Sent { positions: [position] })
-      expect app.post("/deals/daily/positions", sent).status() == 200
+      expect upload_positions(app, [position]).status() == 200
       pool[position.label] = position
 
       // A number may come up again, which replaces an attempt that's still in play.
@@ -1450,8 +1444,7 @@ test "after each upload, each client's list is right for its own players' ended 
     players = clients.map(client => [add_player(client, "ann"), add_player(client, "bob")])
     var pool = Pool(), ended = List.filled(2, List<List<Text>>())
     for round, position in positions {
-      sent = json.encode(Sent { positions: [position] })
-      expect clients[rng.below(2)].post("/deals/daily/positions", sent).status() == 200
+      expect upload_positions(clients[rng.below(2)], [position]).status() == 200
       pool[position.label] = position
       before = clients.map(client => ask(client).body)
 
@@ -1500,7 +1493,7 @@ test "a player gets a hint while many deals are being uploaded to" {
   with_server(() => {
     (ann, app) = player_of("a")
     _ = play(ann, "")
-    for i in 0..20 { _ = app.put("/deals/old{i}", `{"start":"a"}`) }
+    for i in 0..20 { announce(app, "old{i}") }
     replies = beside_slow_uploads(
       () => tasks.map_index(20, i => upload(app, "a", deal: "old{i}")),
       () => { expect hint(ann.with_timeout(1s), "a").end is :status(200) },
@@ -1522,7 +1515,7 @@ test "however many uploads are under way, to however many deals, no other route 
     (ann, app) = player_of("a b")
     _ = play(ann, "", give_up: true)
     deals = List.filled_by(deal_count, i => if i == 0 { "daily" } else { "old{i}" })
-    for deal in deals { _ = app.put("/deals/{deal}", `{"start":"a"}`) }
+    for deal in deals { announce(app, deal) }
     replies = beside_slow_uploads(
       () => tasks.map_index(upload_count, i => upload(app, "b{i} a", deal: deals[i % deal_count])),
       () => {
@@ -1583,7 +1576,7 @@ test "wherever a call waits, a token that's replaced meanwhile changes nothing" 
   with_connections(connections, () => {
     (ann, app) = player_of("a")
     (rival, ahead) = (add_client("rival"), if wait_at is :uploads_share { 8 } else { 1 })
-    for i in 0..ahead { _ = rival.put("/deals/old{i}", `{"start":"a"}`) }
+    for i in 0..ahead { announce(rival, "old{i}") }
     caller = if who == "ann" {
       ann
     } else if wait_at is :deals_lock {
@@ -1694,7 +1687,7 @@ test "a database from before revisions and generations keeps its tokens and atte
   ]
   test_db.run(main, database.Migrations.steps[..19], inserts: inserts, () => {
     (ann, app) = (with_token("ann", "a".repeat(64)), with_token("app", "c".repeat(64)))
-    upload_named(app, "a wait:a")
+    expect upload(app, "a wait:a").status() == 200
     expect fetch(ann) == "playing 0" and save(ann, "wait", 1) == "playing 1 at 1"
     _ = end_players("app")
     expect fetch(ann) == "401"
@@ -1830,7 +1823,7 @@ test "a list that an upload lands in is true of the deal either before it or aft
           for _ in 0..delay { _ = app.get("/deals/daily") }
           ask(app)
         },
-        () => upload_named(app, "u1, u0, u2 on:u3"),
+        () => { expect upload(app, "u1, u0, u2 on:u3").status() == 200 },
       ),
     )
 
@@ -1843,7 +1836,7 @@ test "a player's list that saves land in is true of their attempts at one moment
   set_time_limit(120s)
   with_server(() => {
     (ann, app) = player_who_can_wait()
-    upload_named(app, "u")
+    expect upload(app, "u").status() == 200
     _ = play(ann, "wait wait")
     delay = each(0..4)
     (seen, _) = simulate(
@@ -1882,7 +1875,7 @@ test "however many lists are under way, and uploads too, no player's call waits 
   with_connections(connections, () => {
     (ann, app) = player_of("a b")
     _ = play(ann, "", give_up: true)
-    for i in 0..upload_count { _ = app.put("/deals/old{i}", `{"start":"a"}`) }
+    for i in 0..upload_count { announce(app, "old{i}") }
     replies = beside_slow_lists(
       () => tasks.map_index(upload_count + 30, i => {
         if i < upload_count { upload(app, "a", deal: "old{i}") } else { ask(app) }

@@ -50,42 +50,52 @@ pub fn add_player(client: TestClient, name: Str) -> TestClient {
 
 // ## Deals and uploads
 
+pub fn announce(client: TestClient, deal: Str, start: Str = "a") {
+  expect client.put("/deals/{deal}", json.object().put("start", start).finish()).status() == 200
+}
+
 // Returns a client that has announced the deal "daily", which starts at "a".
 pub fn client_with_deal() -> TestClient {
   app = add_client("app")
-  expect app.put("/deals/daily", `{"start":"a"}`).status() == 200
+  announce(app, "daily")
   app
 }
 
 pub data SentMove is Json { name: Text, to: Text }
 pub data SentPosition is Json { label: Text, is_win: Bool, moves: List<SentMove> }
-pub data Sent is Json { positions: List<SentPosition> }
+data Sent is Json { positions: List<SentPosition> }
 
-// In "a b c, b, c!", a has the moves ab and ac, b is a dead end, and c is a win.
-pub fn upload(client: TestClient, graph: Str, deal: Str = "daily") -> Reply {
-  positions = graph.split(',').map(line => {
+// In "a b c, b, c!", a has the moves ab and ac, b is a dead end, and c is a win. A move may have a
+// name of its own, as in "a left:b".
+pub fn positions_in(graph: Str) -> List<SentPosition> {
+  graph.split(',').map(line => {
     words = line.words().list()
     label = words[0].trim_suffix("!")
-    moves = words[1..].map(to => SentMove { name: "{label}{to}", to })
+    moves = words[1..].map(word => match word.cut(':') {
+      (name, some(to)) => SentMove { name, to }
+      (to, none) => SentMove { name: "{label}{to}", to }
+    })
+
     SentPosition { label, is_win: words[0].ends_with("!"), moves }
   })
+}
 
+pub fn upload_positions(
+  client: TestClient,
+  positions: [SentPosition],
+  deal: Str = "daily",
+) -> Reply {
   client.post("/deals/{deal}/positions", json.encode(Sent { positions }))
 }
 
-// Like `upload`, for moves that have names of their own. In "a left:b, b!", left leads from a to b.
-pub fn upload_named(client: TestClient, graph: Str) {
-  positions = graph.split(',').map(line => {
-    words = line.words().list()
-    moves = words[1..].map(move => {
-      (name, to) = move.cut(':')
-      SentMove { name, to: to else panic("{move} leads nowhere") }
-    })
+pub fn upload(client: TestClient, graph: Str, deal: Str = "daily") -> Reply {
+  upload_positions(client, positions_in(graph), deal)
+}
 
-    SentPosition { label: words[0].trim_suffix("!"), is_win: words[0].ends_with("!"), moves }
-  })
-
-  expect client.post("/deals/daily/positions", json.encode(Sent { positions })).status() == 200
+// The deal "other" starts at "a" too, so a scene can show that deals are kept apart.
+pub fn add_other_deal(client: TestClient, graph: Str) {
+  announce(client, "other")
+  expect upload(client, graph, deal: "other").status() == 200
 }
 
 // Returns a player of the deal "daily", which has `graph` uploaded, and their client.
@@ -98,21 +108,21 @@ pub fn player_of(graph: Str) -> (TestClient, TestClient) {
 // Returns Ann and her client, at a deal that's stuck to the left and won to the right.
 pub fn player_on_train() -> (TestClient, TestClient) {
   app = client_with_deal()
-  upload_named(app, "a left:b right:w wait:a, b, w!")
+  expect upload(app, "a left:b right:w wait:a, b, w!").status() == 200
   (add_player(app, "ann"), app)
 }
 
 // Returns Ann and her client, at a deal that's won to the right, and hangs on u to the left.
 pub fn player_who_can_wait() -> (TestClient, TestClient) {
   app = client_with_deal()
-  upload_named(app, "a left:b right:w wait:a, b x:c y:u, c, w!")
+  expect upload(app, "a left:b right:w wait:a, b x:c y:u, c, w!").status() == 200
   (add_player(app, "ann"), app)
 }
 
 // Returns Ann, Bob and their client, at a deal that's unknown to the left and won to the right.
 pub fn players_at_fork() -> (TestClient, TestClient, TestClient) {
   app = client_with_deal()
-  upload_named(app, "a left:b right:w, b x:c y:u2, c p:u1 q:e, e r:u0, w!")
+  expect upload(app, "a left:b right:w, b x:c y:u2, c p:u1 q:e, e r:u0, w!").status() == 200
   (add_player(app, "ann"), add_player(app, "bob"), app)
 }
 
