@@ -12,10 +12,9 @@ import server/two_worlds
 import ./scenes/helpers {
   SeenAttempt, SentMove, SentPosition, add_client, add_other_deal, add_player, announce, ask,
   beside_lock, beside_slow_lists, beside_slow_uploads, client_with_deal, column, expect_refused,
-  fake_keys, fetch, hint, history_of, hold, nothing_wanted, operator, play, player_of,
-  player_on_train, player_who_can_wait, players_at_fork, review, save, stored_outlooks,
-  stored_positions, through_second_copy, upload, upload_positions, with_connections, with_server,
-  with_token,
+  fake_keys, fetch, hint, history_of, hold, in_short, nothing_wanted, operator, play, player_of,
+  player_on_train, player_who_can_wait, players_at_fork, review, stored_outlooks, stored_positions,
+  through_second_copy, upload, upload_positions, with_connections, with_server, with_token,
 }
 
 with scenarios
@@ -379,7 +378,7 @@ test "an attempt ends at a win, with no moves left, or when the player gives up"
     expect play(ann, "").text_at("state") == "playing"
     expect play(ann, "ab bb bb").text_at("state") == "playing"  // It's lost, but that's a hint.
     expect play(ann, "ac").body == `{"state":"won","moves":["ac"]}`
-    expect ann.get("/deals/daily/attempts/1").body == `{"state":"won","moves":["ac"]}`
+    expect fetch(ann).body == `{"state":"won","moves":["ac"]}`
     expect play(ann, "ad", number: 2).text_at("state") == "stuck"
     expect play(ann, "ab", give_up: true, number: 3).text_at("state") == "gave_up"
     expect play(ann, "ac", give_up: true, number: 4).text_at("state") == "won"
@@ -392,7 +391,7 @@ test "an attempt that has ended can be sent again, but not changed" {
     for _ in 0..2 { expect play(ann, "ab", give_up: true).status() == 200 }
     expect play(ann, "ab").text_at("code") == "attempt_ended"
     expect play(ann, "ab ba", give_up: true).text_at("code") == "attempt_ended"
-    expect ann.get("/deals/daily/attempts/1").body == `{"state":"gave_up","moves":["ab"]}`
+    expect fetch(ann).body == `{"state":"gave_up","moves":["ab"]}`
   })
 }
 
@@ -412,7 +411,7 @@ test "the database refuses to change an attempt that has ended, or to remove any
       expect_refused("attempt_is_never_removed", "delete from attempt where number = 2")
     }
 
-    expect ann.get("/deals/daily/attempts/1").body == ended
+    expect fetch(ann).body == ended
   })
 }
 
@@ -427,7 +426,7 @@ test "an attempt has to be legal, and pass only through uploaded positions" {
       == `{"error":"Move 2 isn't legal there.","code":"illegal_move"}`
     expect play(ann, "ab bc cb").body  // The win lists that move, but the game is over.
       == `{"error":"Move 3 isn't legal there.","code":"illegal_move"}`
-    expect ann.get("/deals/daily/attempts/1").text_at("code") == "no_such_attempt"
+    expect fetch(ann).text_at("code") == "no_such_attempt"
   })
 }
 
@@ -437,12 +436,12 @@ test "an attempt is its player's alone" {
     (bo, other_ann) = (add_player(app, "bo"), add_player(add_client("rival"), "ann"))
     _ = play(ann, "ab")
     for stranger in [bo, other_ann] {
-      expect stranger.get("/deals/daily/attempts/1").status() == 404
+      expect fetch(stranger).status() == 404
       expect play(stranger, "", give_up: true).status() == 200
     }
 
-    expect app.get("/deals/daily/attempts/1").status() == 403 and play(app, "").status() == 403
-    expect ann.get("/deals/daily/attempts/1").body == `{"state":"playing","moves":["ab"]}`
+    expect fetch(app).status() == 403 and play(app, "").status() == 403
+    expect fetch(ann).body == `{"state":"playing","moves":["ab"]}`
   })
 }
 
@@ -452,7 +451,7 @@ test "when two devices end an attempt at once, only one ending is kept" {
     _ = play(ann, "")
     replies = simulate(only: [], () => tasks.map_index(2, i => play(ann, ["ab", "ac"][i])))
     expect replies.map(reply => reply.status()).sorted() == [200, 409]
-    kept = ann.get("/deals/daily/attempts/1").body
+    kept = fetch(ann).body
     expect replies.any(reply => reply.body == kept)
   })
 }
@@ -463,17 +462,16 @@ test "a late repeat of a save loses no moves, and an undo still works" {
   with_server(() => {
     (ann, _) = player_on_train()
     fifty = "wait ".repeat(50)
-    expect save(ann, "wait", 1) == "playing 1 at 1"
-    expect save(ann, fifty, 2) == "playing 50 at 2"
-    expect save(ann, "wait", 1) == "409 stale_save"
-    expect save(ann, fifty, 2) == "playing 50 at 2"
-    expect fetch(ann) == "playing 50 at 2"
+    expect in_short(play(ann, "wait", revision: 1)) == "playing 1 at 1"
+    expect in_short(play(ann, fifty, revision: 2)) == "playing 50 at 2"
+    expect in_short(play(ann, "wait", revision: 1)) == "409 stale_save"
+    expect in_short(play(ann, fifty, revision: 2)) == "playing 50 at 2"
+    expect in_short(fetch(ann)) == "playing 50 at 2"
 
-    expect save(ann, "wait", 3) == "playing 1 at 3"
-    expect save(ann, "wait", 1) == "playing 1 at 3"
-    expect save(ann, fifty, 2) == "409 stale_save"
-    expect ann.get("/deals/daily/attempts/1").body
-      == `{"state":"playing","moves":["wait"],"revision":3}`
+    expect in_short(play(ann, "wait", revision: 3)) == "playing 1 at 3"
+    expect in_short(play(ann, "wait", revision: 1)) == "playing 1 at 3"
+    expect in_short(play(ann, fifty, revision: 2)) == "409 stale_save"
+    expect fetch(ann).body == `{"state":"playing","moves":["wait"],"revision":3}`
     expect history_of(ann).body == `{"attempts":[{"number":1,"state":"playing","move_count":1}]}`
   })
 }
@@ -481,16 +479,16 @@ test "a late repeat of a save loses no moves, and an undo still works" {
 test "a stale save can't end an attempt, and other refusals come first" {
   with_server(() => {
     (ann, _) = player_on_train()
-    _ = save(ann, "wait", 5)
+    _ = play(ann, "wait", revision: 5)
     for revision in [4, 5] {
       for (moves, give_up) in [("right", false), ("left", false), ("wait", true)] {
-        expect save(ann, moves, revision, give_up) == "409 stale_save"
+        expect in_short(play(ann, moves, give_up, revision: revision)) == "409 stale_save"
       }
     }
 
     expect hint(ann, "a").text_at("code") == "hints_withheld"
-    expect save(ann, "jump", 4) == "422 illegal_move"
-    expect fetch(ann) == "playing 1 at 5"
+    expect in_short(play(ann, "jump", revision: 4)) == "422 illegal_move"
+    expect in_short(fetch(ann)) == "playing 1 at 5"
   })
 }
 
@@ -502,36 +500,39 @@ test "a revision is a whole number from 1 to 1,000,000,000" {
       expect ann.put("/deals/daily/attempts/1", body).status() == 400
     }
 
-    expect save(ann, "", 1) == "playing 0 at 1"
-    expect save(ann, "wait", 1_000_000_000) == "playing 1 at 1000000000"
+    expect in_short(play(ann, "", revision: 1)) == "playing 0 at 1"
+    expect in_short(play(ann, "wait", revision: 1_000_000_000)) == "playing 1 at 1000000000"
   })
 }
 
 test "an attempt keeps its highest revision, which a save with none leaves alone" {
   with_server(() => {
     (ann, _) = player_on_train()
-    _ = save(ann, "wait", 5)
-    expect save(ann, "wait", 9) == "playing 1 at 9"
-    expect save(ann, "wait wait", 7) == "409 stale_save"
-    expect save(ann, "wait wait", none) == "playing 2 at 9"
-    expect save(ann, "wait", none, number: 2) == "playing 1"
-    expect save(ann, "wait", 1, number: 2) == "playing 1 at 1"
+    _ = play(ann, "wait", revision: 5)
+    expect in_short(play(ann, "wait", revision: 9)) == "playing 1 at 9"
+    expect in_short(play(ann, "wait wait", revision: 7)) == "409 stale_save"
+    expect in_short(play(ann, "wait wait")) == "playing 2 at 9"
+    expect in_short(play(ann, "wait", number: 2)) == "playing 1"
+    expect in_short(play(ann, "wait", number: 2, revision: 1)) == "playing 1 at 1"
   })
 }
 
 test "an attempt that has ended keeps its revision" {
   with_server(() => {
     (ann, _) = player_on_train()
-    expect save(ann, "right", 2) == "won 1 at 2"
-    for revision in [1, 3] { expect save(ann, "wait", revision) == "409 attempt_ended" }
-    expect save(ann, "right", 7) == "won 1 at 2"
+    expect in_short(play(ann, "right", revision: 2)) == "won 1 at 2"
+    for revision in [1, 3] {
+      expect in_short(play(ann, "wait", revision: revision)) == "409 attempt_ended"
+    }
+
+    expect in_short(play(ann, "right", revision: 7)) == "won 1 at 2"
   })
 }
 
 test "the database refuses to lower an attempt's revision, or to drop it" {
   with_server(() => {
     (ann, _) = player_on_train()
-    _ = save(ann, "wait", 5)
+    _ = play(ann, "wait", revision: 5)
     with db.Pool = db.new_pool(), db.Db = test_db.of_scene() {
       expect_refused("revision_never_falls", "update attempt set revision = 4")
       expect_refused("revision_never_falls", "update attempt set revision = null")
@@ -545,12 +546,15 @@ test "of 40 saves that are sent at once, the highest revision is kept" {
     (ann, _) = player_on_train()
     var rng = random.new(each(0..4)), sent = List.filled_by(40, i => i + 1)
     rng.shuffle(edit sent)
-    told = tasks.map_index(40, i => save(ann, "wait ".repeat(sent[i]), sent[i], number: 2))
+    told = tasks.map_index(40, i => {
+      in_short(play(ann, "wait ".repeat(sent[i]), number: 2, revision: sent[i]))
+    })
+
     for i, n in sent {
       expect told[i] == "playing {n} at {n}" or told[i] == "409 stale_save"
     }
 
-    expect fetch(ann, number: 2) == "playing 40 at 40"
+    expect in_short(fetch(ann, number: 2)) == "playing 40 at 40"
   })
 }
 
@@ -597,11 +601,11 @@ test "whatever order saves arrive in, one with an old revision changes nothing" 
     var kept = List<SeenAttempt?>.filled(2, none)
     for i, arrival in arrivals + arrivals.reversed() {
       at = if i % 3 == 2 { 1 } else { 0 }
-      told = save(ann, arrival.line.moves, arrival.revision, arrival.gives_up, number: at + 1)
+      told = play(ann, arrival.line.moves, arrival.gives_up, at + 1, arrival.revision)
       refusal = take_in_model(edit kept[at], arrival)
-      expect told == (refusal.map(code => "409 {code}") else fetch(ann, number: at + 1))
-      expect json.try_decode<SeenAttempt>(ann.get("/deals/daily/attempts/{at + 1}").body)
-        == kept[at]
+      fetched = fetch(ann, number: at + 1)
+      expect in_short(told) == (refusal.map(code => "409 {code}") else in_short(fetched))
+      expect json.try_decode<SeenAttempt>(fetched.body) == kept[at]
     }
   })
 }
@@ -612,7 +616,7 @@ test "hints are withheld until that player has ended an attempt at that deal" {
   with_server(() => {
     (ann, app) = player_of("a b c d, b b, c!, d")
     add_other_deal(app, "a!")
-    expect ann.put("/deals/other/attempts/1", `{"moves":[]}`).text_at("state") == "won"
+    expect play(ann, "", deal: "other").text_at("state") == "won"
     expect play(add_player(app, "bo"), "ac").text_at("state") == "won"
     expect hint(ann, "a").text_at("code") == "hints_withheld"
 
@@ -640,19 +644,19 @@ fn play_beside_secret(edit worlds: two_worlds.Worlds, graph: Str) {
 
   // Ann's hints are open at another deal.
   add_other_deal(app, "a b, b")
-  _ = ann.put("/deals/other/attempts/1", `{"moves":["ab"]}`)
+  _ = play(ann, "ab", deal: "other")
 
   _ = worlds.secretly_either(bo, [ann], () => upload(app, "c! a"), () => upload(app, "c"))
 
   // She goes down each line, legal or not, and on past its end. Only stopping at c would end it.
   for line in ["", "ab", "ab ba", "ad", "ad dd", "ad dx", "ab bc ca", "ab bc ca ab bc"] {
-    _ = (play(ann, line), ann.get("/deals/daily/attempts/1"), review(ann), history_of(ann))
+    _ = (play(ann, line), fetch(ann), review(ann), history_of(ann))
     _ = (play(ann, "{line} zz"), play(ann, "{line} zz", give_up: true))
   }
 
   // A stale save may stop at c, since it ends nothing.
-  _ = save(ann, "", 2)
-  expect save(ann, "ab bc", 1) == "409 stale_save"
+  _ = play(ann, "", revision: 2)
+  expect in_short(play(ann, "ab bc", revision: 1)) == "409 stale_save"
 
   for position in ["a", "b", "c", "d", "x", "nowhere"] {
     _ = (hint(ann, position), ann.get("/deals/other/hint?position={position}"))
@@ -873,7 +877,7 @@ test "an attempt that's won, still winnable or never winnable asks for nothing" 
     announce(app, "other")
     expect app.get("/deals/other/wanted").body == nothing_wanted
     _ = upload(app, "a a", deal: "other")
-    _ = ann.put("/deals/other/attempts/1", `{"moves":[],"give_up":true}`)
+    _ = play(ann, "", give_up: true, deal: "other")
     expect ann.get("/deals/other/attempts/1/review").text_at("outcome") == "never_winnable"
     expect app.get("/deals/other/wanted").body == nothing_wanted
   })
@@ -936,7 +940,7 @@ test "only the client's own players' ended attempts at that deal count as unsett
     rival = add_client("rival")
     _ = add_player(rival, "ann")
     add_other_deal(app, "a b")
-    expect ann.put("/deals/other/attempts/1", `{"moves":[],"give_up":true}`).status() == 200
+    expect play(ann, "", give_up: true, deal: "other").status() == 200
     _ = play(ann, "left x")
     expect ask(app).int_at("unsettled") == 0
 
@@ -1078,7 +1082,7 @@ test "a player's list has no outcomes until they've ended an attempt at that dea
     (ann, app) = player_who_can_wait()
     expect upload(app, "u").status() == 200
     add_other_deal(app, "a!")
-    expect ann.put("/deals/other/attempts/1", `{"moves":[]}`).text_at("state") == "won"
+    expect play(ann, "", deal: "other").text_at("state") == "won"
     expect play(add_player(app, "bob"), "right").text_at("state") == "won"
 
     _ = (play(ann, "wait"), play(ann, "left", number: 2))
@@ -1116,7 +1120,7 @@ test "a player's list has no attempt of another player's, or at another deal" {
     expect at_a_glance(bob) == ["2 gave_up 0 still_winnable"]
 
     add_other_deal(app, "a a")
-    _ = ann.put("/deals/other/attempts/1", `{"moves":[],"give_up":true}`)
+    _ = play(ann, "", give_up: true, deal: "other")
     expect at_a_glance(ann, deal: "other") == ["1 gave_up 0 never_winnable"]
     expect at_a_glance(ann) == three_games
 
@@ -1627,7 +1631,7 @@ fn statuses_for(player: TestClient) -> List<Int> {
   [
     player.get("/deals/daily"),
     play(player, "", number: 2),
-    player.get("/deals/daily/attempts/1"),
+    fetch(player),
     history_of(player),
     hint(player, "a"),
     review(player),
@@ -1650,7 +1654,8 @@ test "the operator can end the tokens of a client's players, who keep their game
     expect statuses_for(ann) == shut_out and statuses_for(other_ann) == let_in
 
     new_ann = add_player(app, "ann")
-    expect fetch(new_ann) == "gave_up 1" and review(new_ann).text_at("outcome") == "still_winnable"
+    expect in_short(fetch(new_ann)) == "gave_up 1"
+      and review(new_ann).text_at("outcome") == "still_winnable"
     expect statuses_for(new_ann) == let_in and statuses_for(ann) == shut_out
   })
 }
@@ -1688,9 +1693,10 @@ test "a database from before revisions and generations keeps its tokens and atte
   test_db.run(main, database.Migrations.steps[..19], inserts: inserts, () => {
     (ann, app) = (with_token("ann", "a".repeat(64)), with_token("app", "c".repeat(64)))
     expect upload(app, "a wait:a").status() == 200
-    expect fetch(ann) == "playing 0" and save(ann, "wait", 1) == "playing 1 at 1"
+    expect in_short(fetch(ann)) == "playing 0"
+      and in_short(play(ann, "wait", revision: 1)) == "playing 1 at 1"
     _ = end_players("app")
-    expect fetch(ann) == "401"
+    expect in_short(fetch(ann)) == "401"
   })
 }
 
@@ -1884,7 +1890,7 @@ test "however many lists are under way, and uploads too, no player's call waits 
         hurried = ann.with_timeout(1s)
         expect hurried.get("/deals/daily").end is :status(200)
         expect play(hurried, "", number: 2).end is :status(200)
-        expect hurried.get("/deals/daily/attempts/2").end is :status(200)
+        expect fetch(hurried, number: 2).end is :status(200)
       },
     )
 
@@ -1927,8 +1933,8 @@ fn set_up_player(name: Str) -> Customer {
   _ = upload(app, "a b c, b d, c!, d")
   (player, number) = (add_player(app, name), if name == access_test.names[0] { 11 } else { 12 })
   for moves in ["", "ab"] { _ = play(player, moves, number: number) }
-  _ = player.put("/deals/daily/attempts/{number}", `{"moves":["ab","bd"],"revision":1}`)
-  _ = (player.get("/deals/daily/attempts/{number}"), review(player, number))
+  _ = play(player, "ab bd", number: number, revision: 1)
+  _ = (fetch(player, number), review(player, number))
   Customer { people: [player] }
 }
 

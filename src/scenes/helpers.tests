@@ -128,31 +128,29 @@ pub fn players_at_fork() -> (TestClient, TestClient, TestClient) {
 
 // ## A player's calls
 
-// `moves` is like "ab bc".
-pub fn play(player: TestClient, moves: Str, give_up: Bool = false, number: Int = 1) -> Reply {
-  body = json.object().put("moves", moves.words().map(move => copy move)).put("give_up", give_up)
-  player.put("/deals/daily/attempts/{number}", body.finish())
-}
+data SentSave is Json { moves: List<Text>, give_up: Bool, revision: Int? }
 
-pub data SentSave is Json { moves: List<Text>, give_up: Bool, revision: Int? }
-pub data SeenAttempt is Json { state: Text, moves: List<Text>, revision: Int? }
-
-// Like `play`, with a revision. Returns something like "playing 50 at 2" or "409 stale_save".
-pub fn save(
+// Saves an attempt. `moves` is like "ab bc".
+pub fn play(
   player: TestClient,
   moves: Str,
-  revision: Int?,
   give_up: Bool = false,
   number: Int = 1,
-) -> Text {
+  revision: Int? = none,
+  deal: Str = "daily",
+) -> Reply {
   sent = SentSave { moves: moves.words().map(move => copy move), give_up, revision }
-  in_short(player.put("/deals/daily/attempts/{number}", json.encode(sent)))
+  player.put("/deals/{deal}/attempts/{number}", json.encode(sent))
 }
 
-pub fn fetch(player: TestClient, number: Int = 1) -> Text {
-  in_short(player.get("/deals/daily/attempts/{number}"))
+pub fn fetch(player: TestClient, number: Int = 1) -> Reply {
+  player.get("/deals/daily/attempts/{number}")
 }
 
+pub data SeenAttempt is Json { state: Text, moves: List<Text>, revision: Int? }
+
+// Sums up a reply to `play` or `fetch`, as in "playing 50 at 2", which has 50 moves at revision 2,
+// or "409 stale_save".
 pub fn in_short(reply: Reply) -> Text {
   if reply.status() is 400 | 401 { return "{reply.status()}" }
   if reply.status() != 200 { return "{reply.status()} {reply.text_at("code")}" }
