@@ -12,9 +12,10 @@ import server/two_worlds
 import ./scenes/helpers {
   SeenAttempt, SentMove, SentPosition, add_client, add_other_deal, add_player, announce, ask,
   beside_lock, beside_slow_lists, beside_slow_uploads, client_with_deal, column, expect_refused,
-  fake_keys, fetch, hint, history_of, hold, in_short, nothing_wanted, operator, play, player_of,
-  player_on_train, player_who_can_wait, players_at_fork, review, stored_outlooks, stored_positions,
-  through_second_copy, upload, upload_positions, with_connections, with_server, with_token,
+  fake_keys, fetch, hint, history_of, hold, in_short, none_unexplored, nothing_wanted,
+  one_unexplored, operator, play, player_of, review, stored_outlooks, stored_positions,
+  three_unexplored, through_second_copy, upload, upload_positions, with_connections, with_server,
+  with_token,
 }
 
 with scenarios
@@ -460,7 +461,7 @@ test "when two devices end an attempt at once, only one ending is kept" {
 
 test "a late repeat of a save loses no moves, and an undo still works" {
   with_server(() => {
-    (ann, _) = player_on_train()
+    (ann, _) = player_of(none_unexplored)
     fifty = "wait ".repeat(50)
     expect in_short(play(ann, "wait", revision: 1)) == "playing 1 at 1"
     expect in_short(play(ann, fifty, revision: 2)) == "playing 50 at 2"
@@ -478,7 +479,7 @@ test "a late repeat of a save loses no moves, and an undo still works" {
 
 test "a stale save can't end an attempt, and other refusals come first" {
   with_server(() => {
-    (ann, _) = player_on_train()
+    (ann, _) = player_of(none_unexplored)
     _ = play(ann, "wait", revision: 5)
     for revision in [4, 5] {
       for (moves, give_up) in [("right", false), ("left", false), ("wait", true)] {
@@ -494,7 +495,7 @@ test "a stale save can't end an attempt, and other refusals come first" {
 
 test "a revision is a whole number from 1 to 1,000,000,000" {
   with_server(() => {
-    (ann, _) = player_on_train()
+    (ann, _) = player_of(none_unexplored)
     for revision in ["0", "1000000001", "-1", "1.5", "99999999999999999999", `"1"`] {
       body = `{"moves":[],"revision":` + revision + "}"
       expect ann.put("/deals/daily/attempts/1", body).status() == 400
@@ -507,7 +508,7 @@ test "a revision is a whole number from 1 to 1,000,000,000" {
 
 test "an attempt keeps its highest revision, which a save with none leaves alone" {
   with_server(() => {
-    (ann, _) = player_on_train()
+    (ann, _) = player_of(none_unexplored)
     _ = play(ann, "wait", revision: 5)
     expect in_short(play(ann, "wait", revision: 9)) == "playing 1 at 9"
     expect in_short(play(ann, "wait wait", revision: 7)) == "409 stale_save"
@@ -519,7 +520,7 @@ test "an attempt keeps its highest revision, which a save with none leaves alone
 
 test "an attempt that has ended keeps its revision" {
   with_server(() => {
-    (ann, _) = player_on_train()
+    (ann, _) = player_of(none_unexplored)
     expect in_short(play(ann, "right", revision: 2)) == "won 1 at 2"
     for revision in [1, 3] {
       expect in_short(play(ann, "wait", revision: revision)) == "409 attempt_ended"
@@ -531,7 +532,7 @@ test "an attempt that has ended keeps its revision" {
 
 test "the database refuses to lower an attempt's revision, or to drop it" {
   with_server(() => {
-    (ann, _) = player_on_train()
+    (ann, _) = player_of(none_unexplored)
     _ = play(ann, "wait", revision: 5)
     with db.Pool = db.new_pool(), db.Db = test_db.of_scene() {
       expect_refused("revision_never_falls", "update attempt set revision = 4")
@@ -543,7 +544,7 @@ test "the database refuses to lower an attempt's revision, or to drop it" {
 test "of 40 saves that are sent at once, the highest revision is kept" {
   set_time_limit(120s)
   with_server(() => {
-    (ann, _) = player_on_train()
+    (ann, _) = player_of(none_unexplored)
     var rng = random.new(each(0..4)), sent = List.filled_by(40, i => i + 1)
     rng.shuffle(edit sent)
     told = tasks.map_index(40, i => {
@@ -595,7 +596,7 @@ test "whatever order saves arrive in, one with an old revision changes nothing" 
 ) {
   set_time_limit(120s)
   with_server(() => {
-    (ann, _) = player_on_train()
+    (ann, _) = player_of(none_unexplored)
 
     // Each arrives again later, last first. Every third one is for another attempt.
     var kept = List<SeenAttempt?>.filled(2, none)
@@ -812,7 +813,7 @@ fn listed(reply: Reply) -> Text {
 
 test "a list has what can be reached from an ended attempt's last unknown position" {
   with_server(() => {
-    (ann, _, app) = players_at_fork()
+    (ann, app) = player_of(three_unexplored)
     _ = play(ann, "left x")
     expect ask(app).body == nothing_wanted
 
@@ -827,7 +828,7 @@ test "a list has what can be reached from an ended attempt's last unknown positi
 
 test "exploring what's listed works back through an attempt, until it's settled" {
   with_server(() => {
-    (ann, _, app) = players_at_fork()
+    (ann, app) = player_of(three_unexplored)
     _ = play(ann, "left x", give_up: true)
     expect upload(app, "u1, u0 back:c").status() == 200
     expect listed(ask(app)) == "u2 by left y"
@@ -842,7 +843,8 @@ test "exploring what's listed works back through an attempt, until it's settled"
 
 test "a list is nearest first from any of the client's questions, and then by label" {
   with_server(() => {
-    (ann, bob, app) = players_at_fork()
+    (ann, app) = player_of(three_unexplored)
+    bob = add_player(app, "bob")
     _ = (play(ann, "left x", give_up: true), play(bob, "left", give_up: true))
     expect ask(app).int_at("unsettled") == 2
     expect listed(ask(app)) == "u1 by left x p, u2 by left y, u0 by left x q r"
@@ -855,7 +857,7 @@ test "a list is nearest first from any of the client's questions, and then by la
 
 test "a limit is from 1 to 1,000, or else blank" {
   with_server(() => {
-    (ann, _, app) = players_at_fork()
+    (ann, app) = player_of(three_unexplored)
     _ = play(ann, "left x", give_up: true)
     for limit in ["", "2", "1000"] { expect ask(app, "?limit={limit}").body == ask(app).body }
     for limit in [
@@ -868,7 +870,8 @@ test "a limit is from 1 to 1,000, or else blank" {
 
 test "an attempt that's won, still winnable or never winnable asks for nothing" {
   with_server(() => {
-    (ann, bob, app) = players_at_fork()
+    (ann, app) = player_of(three_unexplored)
+    bob = add_player(app, "bob")
     _ = (play(ann, "right"), play(bob, "", give_up: true))
     expect review(ann).text_at("outcome") == "won"
     expect review(bob).text_at("outcome") == "still_winnable"
@@ -936,7 +939,8 @@ test "a list stops at its limit, or before it has over 200,000 moves" {
 
 test "only the client's own players' ended attempts at that deal count as unsettled" {
   with_server(() => {
-    (ann, bob, app) = players_at_fork()
+    (ann, app) = player_of(three_unexplored)
+    bob = add_player(app, "bob")
     rival = add_client("rival")
     _ = add_player(rival, "ann")
     add_other_deal(app, "a b")
@@ -974,8 +978,8 @@ test "an attempt is unsettled wherever on it the unknown positions are" {
 
 test "only a game client can ask, and only about a deal that exists" {
   with_server(() => {
-    (_, bob, app) = players_at_fork()
-    expect ask(bob).status() == 403 and ask(operator()).status() == 403
+    (ann, app) = player_of(three_unexplored)
+    expect ask(ann).status() == 403 and ask(operator()).status() == 403
     expect ask(anonymous()).status() == 401
     missing = app.get("/deals/other/wanted")
     expect missing.status() == 404 and missing.text_at("code") == "no_such_deal"
@@ -1043,7 +1047,7 @@ const three_games: List<Text> = [
 
 test "only a player has a list of attempts, and only at a deal that exists" {
   with_server(() => {
-    (ann, app) = player_who_can_wait()
+    (ann, app) = player_of(one_unexplored)
     expect history_of(ann).status() == 200 and history_of(ann).body == no_attempts
     expect history_of(app).status() == 403 and history_of(operator()).status() == 403
     expect history_of(anonymous()).status() == 401
@@ -1054,7 +1058,7 @@ test "only a player has a list of attempts, and only at a deal that exists" {
 
 test "a player's attempts are listed lowest number first, whatever order they were saved in" {
   with_server(() => {
-    (ann, _) = player_who_can_wait()
+    (ann, _) = player_of(one_unexplored)
     play_three_games(ann)
     expect history_of(ann).body
       == `{"attempts":[{"number":2,"state":"stuck","move_count":2,"outcome":"unsettled"},`
@@ -1065,7 +1069,7 @@ test "a player's attempts are listed lowest number first, whatever order they we
 
 test "a player's list sharpens as others explore, until it names the move that lost" {
   with_server(() => {
-    (ann, app) = player_who_can_wait()
+    (ann, app) = player_of(one_unexplored)
     play_three_games(ann)
     (last, blamed) = each(("u", `{"number":1,"name":"left"}`), ("u!", `{"number":2,"name":"x"}`))
     expect upload(app, last).status() == 200
@@ -1079,7 +1083,7 @@ test "a player's list sharpens as others explore, until it names the move that l
 
 test "a player's list has no outcomes until they've ended an attempt at that deal" {
   with_server(() => {
-    (ann, app) = player_who_can_wait()
+    (ann, app) = player_of(one_unexplored)
     expect upload(app, "u").status() == 200
     add_other_deal(app, "a!")
     expect play(ann, "", deal: "other").text_at("state") == "won"
@@ -1099,7 +1103,7 @@ test "a player's list has no outcomes until they've ended an attempt at that dea
 
 test "an attempt that's still in play is listed once, as it was last saved" {
   with_server(() => {
-    (ann, _) = player_who_can_wait()
+    (ann, _) = player_of(one_unexplored)
     play_three_games(ann)
     for (moves, shown) in [
       ("wait left", "3 playing 2 unsettled"),
@@ -1113,7 +1117,7 @@ test "an attempt that's still in play is listed once, as it was last saved" {
 
 test "a player's list has no attempt of another player's, or at another deal" {
   with_server(() => {
-    (ann, app) = player_who_can_wait()
+    (ann, app) = player_of(one_unexplored)
     play_three_games(ann)
     bob = add_player(app, "bob")
     _ = play(bob, "", give_up: true, number: 2)
@@ -1157,9 +1161,7 @@ test "a listed attempt has its review's outcome, wherever on it the verdicts cha
 
 test "a player's list names the move that was played, where two lead to the same position" {
   with_server(() => {
-    app = client_with_deal()
-    expect upload(app, "a one:b two:b win:w, b, w!").status() == 200
-    ann = add_player(app, "ann")
+    (ann, app) = player_of("a one:b two:b win:w, b, w!")
     _ = (play(ann, "two"), play(ann, "one", number: 2), play(add_player(app, "bob"), "one"))
     expect at_a_glance(ann) == ["1 stuck 1 slipped at 1 two", "2 stuck 1 slipped at 1 one"]
   })
@@ -1168,7 +1170,7 @@ test "a player's list names the move that was played, where two lead to the same
 test "a player's list has all 1,000 attempts, each with its own losing move" {
   set_time_limit(120s)
   with_server(() => {
-    (_, app) = player_who_can_wait()
+    (_, app) = player_of(one_unexplored)
     expect upload(app, "u").status() == 200
     cy = add_player(app, "cy")
     for n in 1..=1_000 { _ = play(cy, "wait ".repeat(n) + "left x", number: n) }
@@ -1643,7 +1645,7 @@ const shut_out: List<Int> = List.filled(6, 401)
 
 test "the operator can end the tokens of a client's players, who keep their games" {
   with_server(() => {
-    (ann, _) = player_on_train()
+    (ann, _) = player_of(none_unexplored)
     other_ann = add_player(add_client("rival"), "ann")
     for player in [ann, other_ann] { _ = play(player, "wait", give_up: true) }
     for query in ["", "?end_players=false"] {
@@ -1662,7 +1664,7 @@ test "the operator can end the tokens of a client's players, who keep their game
 
 test "end_players is true or false, and anything else replaces nothing" {
   with_server(() => {
-    (ann, app) = player_on_train()
+    (ann, app) = player_of(none_unexplored)
     for value in ["maybe", "", "1", "off", "TRUE", "true&end_players=false"] {
       expect replace_token("app", "?end_players={value}").status() == 400
     }
@@ -1675,7 +1677,7 @@ test "end_players is true or false, and anything else replaces nothing" {
 
 test "players whose tokens were ended still count toward their client's list" {
   with_server(() => {
-    (ann, _, app) = players_at_fork()
+    (ann, app) = player_of(three_unexplored)
     _ = play(ann, "left x", give_up: true)
     before = ask(app).body
     expect before != nothing_wanted and ask(end_players("app")).body == before
@@ -1751,7 +1753,7 @@ fn expect_nothing_stolen(replies: [Reply]) {
 test "no token works that a thief was issuing, through either copy, as players' were ended" {
   set_time_limit(120s)
   with_server(() => {
-    (_, app) = player_on_train()
+    (_, app) = player_of(none_unexplored)
     (thieves, delay) = ([app, through_second_copy(app)], each(0..3))
     (replies, _) = simulate(
       only: [],
@@ -1775,7 +1777,7 @@ test "no token works that a thief was issuing, through either copy, as players' 
 test "a thief's late call gets no working token, and doesn't end one that was issued since" {
   set_time_limit(120s)
   with_server(() => {
-    (_, thief) = player_on_train()
+    (_, thief) = player_of(none_unexplored)
     is_replaced_first = each(false, true)
     (_, replies, ann) = simulate(
       only: [],
@@ -1817,7 +1819,8 @@ test "a request for a player's token that's waiting for the operator is refused"
 test "a list that an upload lands in is true of the deal either before it or after it" {
   set_time_limit(120s)
   with_server(() => {
-    (ann, bob, app) = players_at_fork()
+    (ann, app) = player_of(three_unexplored)
+    bob = add_player(app, "bob")
     _ = (play(ann, "left x", give_up: true), play(bob, "left", give_up: true))
     (before, delay) = (ask(app).body, each(0..12))
     (reply, _) = simulate(
@@ -1841,7 +1844,7 @@ test "a list that an upload lands in is true of the deal either before it or aft
 test "a player's list that saves land in is true of their attempts at one moment" {
   set_time_limit(120s)
   with_server(() => {
-    (ann, app) = player_who_can_wait()
+    (ann, app) = player_of(one_unexplored)
     expect upload(app, "u").status() == 200
     _ = play(ann, "wait wait")
     delay = each(0..4)
@@ -1864,7 +1867,7 @@ test "a player's list that saves land in is true of their attempts at one moment
 // Until then, the time that it takes can't depend on a verdict either.
 test "a player's list reads no verdict while their hints are closed" {
   with_server(() => {
-    (ann, _) = player_who_can_wait()
+    (ann, _) = player_of(one_unexplored)
     _ = play(ann, "left")
     _ = beside_lock(
       "lock table outlook in access exclusive mode",

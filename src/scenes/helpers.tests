@@ -98,33 +98,17 @@ pub fn add_other_deal(client: TestClient, graph: Str) {
   expect upload(client, graph, deal: "other").status() == 200
 }
 
-// Returns a player of the deal "daily", which has `graph` uploaded, and their client.
+// Returns the player Ann and her client, which has uploaded `graph` to the deal "daily".
 pub fn player_of(graph: Str) -> (TestClient, TestClient) {
   app = client_with_deal()
   expect upload(app, graph).status() == 200
   (add_player(app, "ann"), app)
 }
 
-// Returns Ann and her client, at a deal that's stuck to the left and won to the right.
-pub fn player_on_train() -> (TestClient, TestClient) {
-  app = client_with_deal()
-  expect upload(app, "a left:b right:w wait:a, b, w!").status() == 200
-  (add_player(app, "ann"), app)
-}
-
-// Returns Ann and her client, at a deal that's won to the right, and hangs on u to the left.
-pub fn player_who_can_wait() -> (TestClient, TestClient) {
-  app = client_with_deal()
-  expect upload(app, "a left:b right:w wait:a, b x:c y:u, c, w!").status() == 200
-  (add_player(app, "ann"), app)
-}
-
-// Returns Ann, Bob and their client, at a deal that's unknown to the left and won to the right.
-pub fn players_at_fork() -> (TestClient, TestClient, TestClient) {
-  app = client_with_deal()
-  expect upload(app, "a left:b right:w, b x:c y:u2, c p:u1 q:e, e r:u0, w!").status() == 200
-  (add_player(app, "ann"), add_player(app, "bob"), app)
-}
+// In each of these, going right wins. They differ in how much has been explored to the left.
+pub const none_unexplored: Str = "a left:b right:w wait:a, b, w!"
+pub const one_unexplored: Str = "a left:b right:w wait:a, b x:c y:u, c, w!"
+pub const three_unexplored: Str = "a left:b right:w, b x:c y:u2, c p:u1 q:e, e r:u0, w!"
 
 // ## A player's calls
 
