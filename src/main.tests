@@ -11,11 +11,11 @@ import server/test_db
 import server/two_worlds
 import ./scenes/helpers {
   SeenAttempt, SentMove, SentPosition, add_client, add_other_deal, add_player, announce, ask,
-  beside_lock, beside_slow_lists, beside_slow_uploads, client_with_deal, column, expect_refused,
-  fake_keys, fetch, hint, history_of, hold, in_short, none_unexplored, nothing_wanted,
-  one_unexplored, operator, play, player_of, review, stored_outlooks, stored_positions,
-  three_unexplored, through_second_copy, upload, upload_positions, with_connections, with_server,
-  with_token,
+  beside_lock, beside_slow_lists, beside_slow_uploads, client_with_deal, column, execute,
+  expect_refused, fake_keys, fetch, hint, history_of, in_short, none_unexplored, nothing_wanted,
+  one_unexplored, operator, play, player_of, review, set_deal_size, stored_outlooks,
+  stored_positions, three_unexplored, through_second_copy, upload, upload_positions,
+  with_connections, with_server, with_token,
 }
 
 with scenarios
@@ -128,11 +128,8 @@ test "a position that's incomplete or malformed is refused" {
 test "a full deal refuses new positions, and still takes a repeat" {
   with_server(() => {
     app = client_with_deal()
-    with db.Pool = db.new_pool(), db.Db = test_db.of_scene() {
-      (explored, moves) = each((499_998, 0), (0, 2_499_997))
-      _ = db.execute("update deal set explored_count = {explored}, move_count = {moves}")
-    }
-
+    (explored, moves) = each((499_998, 0), (0, 2_499_997))
+    set_deal_size(explored, moves)
     expect upload(app, "a b c").status() == 200
     expect upload(app, "b c, c a").text_at("code") == "deal_full"
     expect upload(app, "a b c, b c").body == `{"added":1}`
@@ -306,37 +303,35 @@ test "the database refuses a verdict that the moves don't back, and a change to 
     _ = upload(client_with_deal(), "a b, b c, c!, d e, e, f g, g f x")
     before = stored_outlooks()
     expect column("select label from position order by id") == "a, b, c, d, e, f, g, x"
-    with db.Pool = db.new_pool(), db.Db = test_db.of_scene() {
-      expect_refused(
-        "changed_outlook_is_backed_by_key",
-        """
-          update outlook set verdict = 'lost', steps = null, best_move = null where position_id >= 6
-          """,
-      )
-      expect_refused(
-        "changed_outlook_is_backed_by_key",
-        """
-          update outlook set verdict = 'winnable', steps = 1, best_move = 0 where position_id >= 6
-          """,
-      )
-      expect_refused(
-        "changed_outlook_is_backed_by_key",
-        """
-          update outlook set steps = 0, best_move = null where position_id = 2
-          """,
-      )
-      expect_refused("new_outlook_is_backed_by_key", "insert into outlook values (8, 'lost')")
-      expect_refused(
-        "settled_verdict_is_final",
-        """
-          update outlook set verdict = 'unknown' where position_id = 3
-          """,
-      )
-      expect_refused("outlook_is_never_removed", "delete from outlook where position_id = 5")
-      expect_refused("position_is_explored_once", "update position set kind = 'win' where id = 5")
-      expect_refused("move_is_never_changed", "update move set to_id = 8 where from_id = 4")
-      expect_refused("move_is_never_removed", "delete from move where from_id = 2")
-    }
+    expect_refused(
+      "changed_outlook_is_backed_by_key",
+      """
+        update outlook set verdict = 'lost', steps = null, best_move = null where position_id >= 6
+        """,
+    )
+    expect_refused(
+      "changed_outlook_is_backed_by_key",
+      """
+        update outlook set verdict = 'winnable', steps = 1, best_move = 0 where position_id >= 6
+        """,
+    )
+    expect_refused(
+      "changed_outlook_is_backed_by_key",
+      """
+        update outlook set steps = 0, best_move = null where position_id = 2
+        """,
+    )
+    expect_refused("new_outlook_is_backed_by_key", "insert into outlook values (8, 'lost')")
+    expect_refused(
+      "settled_verdict_is_final",
+      """
+        update outlook set verdict = 'unknown' where position_id = 3
+        """,
+    )
+    expect_refused("outlook_is_never_removed", "delete from outlook where position_id = 5")
+    expect_refused("position_is_explored_once", "update position set kind = 'win' where id = 5")
+    expect_refused("move_is_never_changed", "update move set to_id = 8 where from_id = 4")
+    expect_refused("move_is_never_removed", "delete from move where from_id = 2")
 
     expect stored_outlooks() == before
   })
@@ -348,26 +343,24 @@ test "the database refuses a move that doesn't come with its position" {
     _ = upload(client_with_deal(), "a b c d, b b, c!, d x, e")
     expect stored_positions()
       == "a explored, b explored, c win, d explored, e explored, x unexplored"
-    with db.Pool = db.new_pool(), db.Db = test_db.of_scene() {
-      for label in ["a", "b", "c", "d", "e", "x"] {
-        expect_refused(
-          "move_comes_with_its_position",
-          """
-            insert into move select p.id, 9, 'late', win.id from position p, position win
-            where p.label = {label} and win.label = 'c'
-            """,
-        )
-      }
-
-      // Nor can a position be passed off as newly explored, by writing its row again.
+    for label in ["a", "b", "c", "d", "e", "x"] {
       expect_refused(
-        "position_is_explored_once",
+        "move_comes_with_its_position",
         """
-          with touched as (update position set kind = kind where label = 'b' returning id)
-          insert into move select id, 9, 'late', id from touched
+          insert into move select p.id, 9, 'late', win.id from position p, position win
+          where p.label = {label} and win.label = 'c'
           """,
       )
     }
+
+    // Nor can a position be passed off as newly explored, by writing its row again.
+    expect_refused(
+      "position_is_explored_once",
+      """
+        with touched as (update position set kind = kind where label = 'b' returning id)
+        insert into move select id, 9, 'late', id from touched
+        """,
+    )
   })
 }
 
@@ -402,15 +395,13 @@ test "the database refuses to change an attempt that has ended, or to remove any
     (moves, give_up) = each(("ab", false), ("ac", false), ("", true))
     ended = play(ann, moves, give_up).body
     _ = play(ann, "", number: 2)
-    with db.Pool = db.new_pool(), db.Db = test_db.of_scene() {
-      expect_refused("ended_attempt_is_final", "update attempt set state = 'playing'")
-      expect_refused(
-        "ended_attempt_is_final",
-        "update attempt set moves = array['x'], position_ids = array[1, 1]",
-      )
-      expect_refused("attempt_is_never_removed", "delete from attempt where number = 1")
-      expect_refused("attempt_is_never_removed", "delete from attempt where number = 2")
-    }
+    expect_refused("ended_attempt_is_final", "update attempt set state = 'playing'")
+    expect_refused(
+      "ended_attempt_is_final",
+      "update attempt set moves = array['x'], position_ids = array[1, 1]",
+    )
+    expect_refused("attempt_is_never_removed", "delete from attempt where number = 1")
+    expect_refused("attempt_is_never_removed", "delete from attempt where number = 2")
 
     expect fetch(ann).body == ended
   })
@@ -534,10 +525,8 @@ test "the database refuses to lower an attempt's revision, or to drop it" {
   with_server(() => {
     (ann, _) = player_of(none_unexplored)
     _ = play(ann, "wait", revision: 5)
-    with db.Pool = db.new_pool(), db.Db = test_db.of_scene() {
-      expect_refused("revision_never_falls", "update attempt set revision = 4")
-      expect_refused("revision_never_falls", "update attempt set revision = null")
-    }
+    expect_refused("revision_never_falls", "update attempt set revision = 4")
+    expect_refused("revision_never_falls", "update attempt set revision = null")
   })
 }
 
@@ -990,11 +979,8 @@ test "a deal has no room to explore at 400,000 positions or 2,000,000 moves, but
   with_server(() => {
     (ann, app) = player_of("a b c")
     _ = play(ann, "", give_up: true)
-    with db.Pool = db.new_pool(), db.Db = test_db.of_scene() {
-      (explored, moves) = each((399_999, 999_998), (1, 1_999_999))
-      _ = db.execute("update deal set explored_count = {explored}, move_count = {moves}")
-    }
-
+    (explored, moves) = each((399_999, 999_998), (1, 1_999_999))
+    set_deal_size(explored, moves)
     expect ask(app).body
       == `{"unsettled":1,"has_room":true,"positions":[{"position":"b","moves":["ab"]},`
         + `{"position":"c","moves":["ac"]}]}`
@@ -1610,10 +1596,8 @@ test "wherever a call waits, a token that's replaced meanwhile changes nothing" 
 // The server may have no connection to spare, so this doesn't go through it.
 fn replace_tokens_soon() {
   _ = tasks.sleep(1s)
-  with db.Pool = db.new_pool(), db.Db = test_db.of_scene() {
-    _ = db.execute("update client set token_hash = 'replaced' where name = 'app'")
-    _ = db.execute("update player set token_hash = 'replaced' where name = 'ann'")
-  }
+  execute("update client set token_hash = 'replaced' where name = 'app'")
+  execute("update player set token_hash = 'replaced' where name = 'ann'")
 }
 
 // ## Ending a client's players' tokens
@@ -1782,7 +1766,7 @@ test "a thief's late call gets no working token, and doesn't end one that was is
     (_, replies, ann) = simulate(
       only: [],
       () => tasks.all(
-        () => hold("lock table player in exclusive mode"),
+        () => execute("lock table player in exclusive mode", span: 20s),
         () => {
           _ = tasks.sleep(1s)
           tasks.map_index(3, i => thief.post("/players/{["ann", "ann", "bob"][i]}/token", ""))
@@ -1916,7 +1900,7 @@ test "a list that waits 2 minutes for its turn is told to come back, and slow on
   with_server(() => {
     (_, app) = player_of("a b")
     (_, replies) = tasks.all(
-      () => hold("lock table outlook in access exclusive mode", 3m),
+      () => execute("lock table outlook in access exclusive mode", span: 3m),
       () => {
         _ = tasks.sleep(1s)
         tasks.map_index(3, _ => ask(app.with_timeout(5m)))

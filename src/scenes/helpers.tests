@@ -179,21 +179,27 @@ pub fn stored_outlooks() -> Text {
     """)
 }
 
-pub fn expect_refused(rule: Str, statement: sql.Statement) {
-  expect db.execute(statement) fails e and "{e.detail()}".contains(rule)
-}
-
-// ## Holding calls up
-
-// For that long, any call that needs what's locked is held up, as it would be by a large deal.
-pub fn hold(lock: sql.Statement, span: Duration = 20s) {
+// Sends a statement by the test's own connection, and keeps its locks for `span` before it commits.
+// Any call that needs them is held up for that long, as it would be by a large deal.
+pub fn execute(statement: sql.Statement, span: Duration = 0s) {
   with db.Pool = db.new_pool(), db.Db = test_db.of_scene() {
     db.bulk_transaction(tx => {
-      _ = tx.execute_and_count(lock)
+      _ = tx.execute_and_count(statement)
       _ = tasks.sleep(span)
     })
   }
 }
+
+pub fn expect_refused(rule: Str, statement: sql.Statement) {
+  expect execute(statement) fails e and "{e.detail()}".contains(rule)
+}
+
+// Has the deal count as this large, without the time that it would take to upload.
+pub fn set_deal_size(explored: Int, moves: Int) {
+  execute("update deal set explored_count = {explored}, move_count = {moves}")
+}
+
+// ## Holding calls up
 
 // Calls `meanwhile` once `calls` have begun, and long before any of them can end.
 pub fn beside_lock(
@@ -207,7 +213,7 @@ pub fn beside_lock(
       _ = tasks.sleep(2s)
       meanwhile()
     },
-    () => hold(lock, span),
+    () => execute(lock, span),
     () => {
       _ = tasks.sleep(1s)
       calls()
