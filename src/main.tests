@@ -13,7 +13,7 @@ import ./scenes/helpers {
   SeenAttempt, SentMove, SentPosition, add_client, add_other_deal, add_player, announce, ask,
   beside_lock, beside_slow_lists, beside_slow_uploads, client_with_deal, column, execute,
   expect_refused, fake_keys, fetch, hint, history_of, in_short, none_unexplored, nothing_wanted,
-  one_unexplored, operator, play, player_of, review, set_deal_size, stored_outlooks,
+  one_unexplored, operator, play, player_of, positions_in, review, set_deal_size, stored_outlooks,
   stored_positions, three_unexplored, through_second_copy, upload, upload_positions,
   with_connections, with_server, with_token,
 }
@@ -185,29 +185,14 @@ test "a label means nothing in another deal" {
   })
 }
 
-// A slow model of `stored_outlooks`, which looks forward from each of `upload`'s lines.
-fn outlooks_by_search(lines: [Text]) -> Text {
-  graph = Map.of(lines, line => (copy line[..1], line.words().map(word => copy word)))
-  graph.keys().sorted().map(start => "{start} {outlook_by_search(graph, start)}").join(", ")
-}
+// What `stored_outlooks` should be.
+fn outlooks_by_search(pool: Pool) -> Text {
+  outlooks = pool.keys().sorted().map(label => {
+    found = search(pool, label)
+    "{label} {found.verdict.name}" + (found.steps.map(steps => " {steps}") else "")
+  })
 
-fn outlook_by_search(graph: Map<Text, List<Text>>, start: Text) -> Text {
-  var reached = Set.of([start]), otherwise = "lost"
-  for steps in 0..=graph.size {
-    var next = Set<Text>()
-    for label in reached {
-      if graph.get(label) is some(words) {
-        if words[0].ends_with("!") { return "winnable {steps}" }
-        next.extend(words[1..])
-      } else if otherwise == "lost" {
-        otherwise = "unknown {steps}"
-      }
-    }
-
-    reached = next
-  }
-
-  otherwise
+  outlooks.join(", ")
 }
 
 test "after each upload of a random graph, every outlook agrees with a forward search" {
@@ -227,11 +212,11 @@ test "after each upload of a random graph, every outlook agrees with a forward s
   rng.shuffle(edit lines)
   with_server(() => {
     app = client_with_deal()
-    var sent = List<Text>()
-    for batch in lines.chunks(1 + rng.below(3)) {
-      expect upload(app, batch.join(", ")).status() == 200
-      sent.extend(batch)
-      expect stored_outlooks() == outlooks_by_search(sent)
+    var pool = Pool()
+    for batch in positions_in(lines.join(", ")).chunks(1 + rng.below(3)) {
+      expect upload_positions(app, batch).status() == 200
+      for position in batch { pool[position.label] = position }
+      expect stored_outlooks() == outlooks_by_search(pool)
     }
   })
 }
@@ -1190,14 +1175,31 @@ fn random_positions(edit rng: random.Rng) -> List<SentPosition> {
   positions
 }
 
-// Returns something like "winnable 2", "unknown 0" or "lost".
-fn searched(pool: Pool, start: Text) -> Text {
-  graph = Map.of(pool.values(), position => {
-    head = if position.is_win { "{position.label}!" } else { position.label }
-    (position.label, [head] + position.moves.map(move => move.to))
-  })
+// The model has its own, so that it shares nothing with the server.
+type Verdict = winnable | unknown | lost
+Verdict is Json
 
-  outlook_by_search(graph, start)
+// `steps` is the fewest moves to a win, or failing that, to an unexplored position.
+data Found { verdict: Verdict, steps: Int? = none }
+
+// Looks forward from `start`, a move at a time.
+fn search(pool: Pool, start: Text) -> Found {
+  var reached = Set.of([start]), otherwise = Found { verdict: :lost }
+  for steps in 0..=pool.size {
+    var next = Set<Text>()
+    for label in reached {
+      if pool.get(label) is some(position) {
+        if position.is_win { return Found { verdict: :winnable, steps } }
+        next.extend(position.moves.map(move => move.to))
+      } else if otherwise.verdict is :lost {
+        otherwise = Found { verdict: :unknown, steps }
+      }
+    }
+
+    reached = next
+  }
+
+  otherwise
 }
 
 // Returns the start and the label after each move. The test fails if a move isn't legal.
@@ -1216,7 +1218,7 @@ fn labels_along(pool: Pool, start: Text, line: [Text]) -> List<Text> {
 data SeenHint is Json {
   after_moves: Int?,  // Only in a review.
   position: Text,
-  verdict: Text,
+  verdict: Verdict,
   next_move: Text?,
   winning_moves: List<Text>?,
   worth_trying: List<Text>?,
@@ -1225,18 +1227,18 @@ data SeenHint is Json {
 // Any shortest line will do, so this plays the one that was sent.
 fn expect_right_hint(pool: Pool, label: Text, seen: SeenHint) {
   expect seen.position == label
-  expect (seen.winning_moves is not none) == (seen.verdict == "winnable")
-  expect (seen.worth_trying is not none) == (seen.verdict == "unknown")
+  expect (seen.winning_moves is not none) == (seen.verdict is :winnable)
+  expect (seen.worth_trying is not none) == (seen.verdict is :unknown)
   line = seen.winning_moves else seen.worth_trying else []
   expect seen.next_move == line.first()
-  if seen.verdict == "lost" {
-    expect searched(pool, label) == "lost"
+  if seen.verdict is :lost {
+    expect search(pool, label).verdict == :lost
     return
   }
 
-  expect searched(pool, label) == "{seen.verdict} {line.size}"
+  expect search(pool, label) == Found { verdict: seen.verdict, steps: line.size }
   end = labels_along(pool, label, line)[line.size]
-  expect pool.get(end)?.is_win == if seen.verdict == "winnable" { some(true) } else { none }
+  expect pool.get(end)?.is_win == if seen.verdict is :winnable { some(true) } else { none }
 }
 
 data SeenMove is Json { number: Int, name: Text }
@@ -1251,11 +1253,11 @@ data SeenReview is Json {
 
 fn expect_right_review(pool: Pool, played: [Text], seen: SeenReview) {
   labels = labels_along(pool, "a", played)
-  verdicts = labels.map(label => copy searched(pool, label).cut(' ').0)
+  verdicts = labels.map(label => search(pool, label).verdict)
 
   // A position is never better than the one before it, so counting says where each kind begins.
-  winnable = verdicts.count(verdict => verdict == "winnable")
-  unknown = verdicts.count(verdict => verdict == "unknown")
+  winnable = verdicts.count(verdict => verdict is :winnable)
+  unknown = verdicts.count(verdict => verdict is :unknown)
   lost = verdicts.size - winnable - unknown
   for (count, at, milestone) in [
     (winnable, winnable - 1, seen.last_winnable),
@@ -1275,9 +1277,9 @@ fn expect_right_review(pool: Pool, played: [Text], seen: SeenReview) {
 
   is_won = pool[labels[played.size]].is_win
   expect (seen.outcome == "won") == is_won
-  expect (seen.outcome == "still_winnable") == (verdicts[played.size] == "winnable" and not is_won)
+  expect (seen.outcome == "still_winnable") == (verdicts[played.size] is :winnable and not is_won)
   expect (seen.outcome == "slipped") == (seen.losing_move is not none)
-  expect (seen.outcome == "never_winnable") == (verdicts[0] == "lost")
+  expect (seen.outcome == "never_winnable") == (verdicts[0] is :lost)
   expect (seen.outcome == "unsettled") == (unknown > 0)
 }
 
@@ -1406,8 +1408,7 @@ fn distances_from(pool: Pool, origins: [Text], passes_wins: Bool) -> Map<Text, I
 fn expect_right_list(pool: Pool, ended: [List<Text>], limit: Int, seen: SeenList) {
   var questions = List<Text>()
   for played in ended {
-    unknown =
-      labels_along(pool, "a", played).filter(at => searched(pool, at).starts_with("unknown"))
+    unknown = labels_along(pool, "a", played).filter(at => search(pool, at).verdict is :unknown)
     if unknown.last() is some(last) { questions.push(last) }
   }
 
