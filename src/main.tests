@@ -17,6 +17,10 @@ import ./scenes/helpers {
   stored_positions, three_unexplored, through_second_copy, upload, upload_positions,
   with_connections, with_server, with_token,
 }
+import ./scenes/model {
+  Pool, SeenMove, SeenPosition, SeenReview, SeenWanted, expect_right_hint, expect_right_review,
+  expect_right_wanted, random_attempt, random_positions, search,
+}
 
 with scenarios
 with Keys, KeyChecks = fake_keys()
@@ -775,14 +779,11 @@ test "nobody else can review an attempt" {
 
 // ## Wanted positions
 
-data SeenPosition is Json { position: Text, moves: List<Text> }
-data SeenList is Json { unsettled: Int, has_room: Bool, positions: List<SeenPosition> }
-
-fn seen_list(reply: Reply) -> SeenList { json.decode_strict(reply.body) }
+fn seen_wanted(reply: Reply) -> SeenWanted { json.decode_strict(reply.body) }
 
 // Returns something like "u1 by left x p, u2 by left y".
 fn listed(reply: Reply) -> Text {
-  seen_list(reply).positions.map(seen => "{seen.position} by {seen.moves.join(" ")}").join(", ")
+  seen_wanted(reply).positions.map(seen => "{seen.position} by {seen.moves.join(" ")}").join(", ")
 }
 
 test "a list has what can be reached from an ended attempt's last unknown position" {
@@ -887,7 +888,7 @@ test "a list's labels are in order byte for byte, whatever they hold" {
     start = SentPosition { label: "a", is_win: false, moves }
     _ = upload_positions(app, [start])
     _ = play(add_player(app, "ann"), "", give_up: true)
-    expect seen_list(ask(app)).positions
+    expect seen_wanted(ask(app)).positions
       == moves.map(move => SeenPosition { position: move.to, moves: [move.name] })
   })
 }
@@ -904,7 +905,7 @@ test "a list stops at its limit, or before it has over 200,000 moves" {
       == 200
     _ = play(add_player(app, "ann"), "", give_up: true)
     for (query, count) in [("", 100), ("?limit=", 100), ("?limit=1000", most)] {
-      expect seen_list(ask(app, query)).positions
+      expect seen_wanted(ask(app, query)).positions
         == ends.sorted()[..count]
           .map(end => SeenPosition { position: end, moves: List.filled(length, "on") + [end] })
     }
@@ -1152,151 +1153,6 @@ test "a player's list has all 1,000 attempts, each with its own losing move" {
 
 // ## Replies against a model
 
-// What's been uploaded to a deal, by label. The model knows nothing else.
-type Pool = Map<Text, SentPosition>
-
-// Returns up to 12 positions in any order, with "a" among them. Two moves may lead to the same
-// place, and nobody ever explores "x".
-fn random_positions(edit rng: random.Rng) -> List<SentPosition> {
-  labels = "abcdefghijkl".char_list()[..3 + rng.below(10)].map(char => "{char}")
-  var positions = List<SentPosition>()
-  for label in labels {
-    var names: List<Text> = ["up", "Up", "draw", "10", "9"]
-    rng.shuffle(edit names)
-    moves = names[..[0, 1, 1, 2, 2, 2, 3, 3][rng.below(8)]].map(name => SentMove {
-      name,
-      to: if rng.below(16) == 0 { "x" } else { labels[rng.below(labels.size)] },
-    })
-
-    positions.push(SentPosition { label, is_win: label != "a" and rng.below(6) == 0, moves })
-  }
-
-  rng.shuffle(edit positions)
-  positions
-}
-
-// The model has its own, so that it shares nothing with the server.
-type Verdict = winnable | unknown | lost
-Verdict is Json
-
-// `steps` is the fewest moves to a win, or failing that, to an unexplored position.
-data Found { verdict: Verdict, steps: Int? = none }
-
-// Looks forward from `start`, a move at a time.
-fn search(pool: Pool, start: Text) -> Found {
-  var reached = Set.of([start]), otherwise = Found { verdict: :lost }
-  for steps in 0..=pool.size {
-    var next = Set<Text>()
-    for label in reached {
-      if pool.get(label) is some(position) {
-        if position.is_win { return Found { verdict: :winnable, steps } }
-        next.extend(position.moves.map(move => move.to))
-      } else if otherwise.verdict is :lost {
-        otherwise = Found { verdict: :unknown, steps }
-      }
-    }
-
-    reached = next
-  }
-
-  otherwise
-}
-
-// Returns the start and the label after each move. The test fails if a move isn't legal.
-fn labels_along(pool: Pool, start: Text, line: [Text]) -> List<Text> {
-  var at = start, labels: List<Text> = [start]
-  for name in line {
-    expect pool.get(at) is some(position) and not position.is_win
-    move = pool[at].moves.first_where(move => move.name == name) else panic("{at} has no {name}")
-    at = move.to
-    labels.push(at)
-  }
-
-  labels
-}
-
-data SeenHint is Json {
-  after_moves: Int?,  // Only in a review.
-  position: Text,
-  verdict: Verdict,
-  next_move: Text?,
-  winning_moves: List<Text>?,
-  worth_trying: List<Text>?,
-}
-
-// Any shortest line will do, so this plays the one that was sent.
-fn expect_right_hint(pool: Pool, label: Text, seen: SeenHint) {
-  expect seen.position == label
-  expect (seen.winning_moves is not none) == (seen.verdict is :winnable)
-  expect (seen.worth_trying is not none) == (seen.verdict is :unknown)
-  line = seen.winning_moves else seen.worth_trying else []
-  expect seen.next_move == line.first()
-  if seen.verdict is :lost {
-    expect search(pool, label).verdict == :lost
-    return
-  }
-
-  expect search(pool, label) == Found { verdict: seen.verdict, steps: line.size }
-  end = labels_along(pool, label, line)[line.size]
-  expect pool.get(end)?.is_win == if seen.verdict is :winnable { some(true) } else { none }
-}
-
-data SeenMove is Json { number: Int, name: Text }
-
-data SeenReview is Json {
-  outcome: Text,
-  losing_move: SeenMove?,
-  last_winnable: SeenHint?,
-  first_unknown: SeenHint?,
-  first_lost: SeenHint?,
-}
-
-fn expect_right_review(pool: Pool, played: [Text], seen: SeenReview) {
-  labels = labels_along(pool, "a", played)
-  verdicts = labels.map(label => search(pool, label).verdict)
-
-  // A position is never better than the one before it, so counting says where each kind begins.
-  winnable = verdicts.count(verdict => verdict is :winnable)
-  unknown = verdicts.count(verdict => verdict is :unknown)
-  lost = verdicts.size - winnable - unknown
-  for (count, at, milestone) in [
-    (winnable, winnable - 1, seen.last_winnable),
-    (unknown, winnable, seen.first_unknown),
-    (lost, winnable + unknown, seen.first_lost),
-  ] {
-    expect milestone?.after_moves == if count > 0 { some(at) } else { none }
-    if milestone is some(shown) { expect_right_hint(pool, labels[at], shown) }
-  }
-
-  expect seen.losing_move
-    == if winnable > 0 and unknown == 0 and lost > 0 {
-      some(SeenMove { number: winnable, name: played[winnable - 1] })
-    } else {
-      none
-    }
-
-  is_won = pool[labels[played.size]].is_win
-  expect (seen.outcome == "won") == is_won
-  expect (seen.outcome == "still_winnable") == (verdicts[played.size] is :winnable and not is_won)
-  expect (seen.outcome == "slipped") == (seen.losing_move is not none)
-  expect (seen.outcome == "never_winnable") == (verdicts[0] is :lost)
-  expect (seen.outcome == "unsettled") == (unknown > 0)
-}
-
-// Plays up to six moves from "a", through uploaded positions. Returns them and how giving up ends.
-fn random_attempt(edit rng: random.Rng, pool: Pool) -> (List<Text>, Text) {
-  var at = pool["a"], played = List<Text>()
-  for _ in 0..6 {
-    if at.is_win { break }
-    choices = at.moves.filter(move => pool.has(move.to))
-    move = rng.choice(choices) else break
-    played.push(move.name)
-    at = pool[move.to]
-  }
-
-  (played, if at.is_win { "won" } else if at.moves.is_empty() { "stuck" } else { "gave_up" })
-}
-
 test "after each upload, every hint and review is right for all that's been uploaded" (seed: Int) {
   set_time_limit(120s)
   var rng = random.new(seed)
@@ -1385,49 +1241,6 @@ fn expect_right_history(pool: Pool, player: TestClient, saved: Map<Int, (List<Te
   expect summaries(history_of(player)) == expected
 }
 
-// The fewest moves to each label that can be reached from `origins`. It tries every move again and
-// again, until nothing gets nearer.
-fn distances_from(pool: Pool, origins: [Text], passes_wins: Bool) -> Map<Text, Int> {
-  var distances: Map<Text, Int> = Map.of(origins, label => (label, 0))
-  for _ in 0..pool.size {
-    for label, position in pool {
-      here = distances.get(label) else continue
-      if position.is_win and not passes_wins { continue }
-      for move in position.moves {
-        if distances.get(move.to) is some(known) and known <= here + 1 { continue }
-        distances[move.to] = here + 1
-      }
-    }
-  }
-
-  distances
-}
-
-// `ended` has the moves of each attempt that counts. Any shortest way will do, so this plays the
-// one that was sent.
-fn expect_right_list(pool: Pool, ended: [List<Text>], limit: Int, seen: SeenList) {
-  var questions = List<Text>()
-  for played in ended {
-    unknown = labels_along(pool, "a", played).filter(at => search(pool, at).verdict is :unknown)
-    if unknown.last() is some(last) { questions.push(last) }
-  }
-
-  nearest = distances_from(pool, questions, passes_wins: true)
-    .map((label, distance) => (distance, label))
-    .filter(((_, label)) => not pool.has(label))
-    .sorted()
-  expect seen.has_room and seen.unsettled == questions.size
-  expect seen.positions.is_empty() == questions.is_empty()
-  expect seen.positions.map(wanted => wanted.position)
-    == nearest.first_items(limit).map(((_, label)) => label)
-
-  from_start = distances_from(pool, ["a"], passes_wins: false)
-  for wanted in seen.positions {
-    expect wanted.moves.size == from_start[wanted.position]
-    expect labels_along(pool, "a", wanted.moves)[wanted.moves.size] == wanted.position
-  }
-}
-
 test "after each upload, each client's list is right for its own players' ended attempts" {
   set_time_limit(120s)
   var rng = random.new(each(0..40))
@@ -1453,11 +1266,11 @@ test "after each upload, each client's list is right for its own players' ended 
       for i, client in clients {
         reply = ask(client)
         if i != owner or not has_ended { expect reply.body == before[i] }
-        expect_right_list(pool, ended[i], 100, seen_list(reply))
+        expect_right_wanted(pool, ended[i], 100, seen_wanted(reply))
         limit = 1 + rng.below(3)
-        expect_right_list(pool, ended[i], limit, seen_list(ask(client, "?limit={limit}")))
+        expect_right_wanted(pool, ended[i], limit, seen_wanted(ask(client, "?limit={limit}")))
         for body in [before[i], reply.body] {
-          for wanted in json.decode_strict<SeenList>(body).positions {
+          for wanted in json.decode_strict<SeenWanted>(body).positions {
             expect ways.get_or_insert(wanted.position, wanted.moves) == wanted.moves
           }
         }
