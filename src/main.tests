@@ -12,10 +12,10 @@ import server/two_worlds
 import ./scenes/helpers {
   SeenAttempt, SentMove, SentPosition, add_client, add_other_deal, add_player, announce, ask,
   beside_lock, beside_slow_lists, beside_slow_uploads, client_with_deal, column, execute,
-  expect_refused, fake_keys, fetch, hint, history_of, in_short, none_unexplored, nothing_wanted,
-  one_unexplored, operator, play, player_of, positions_in, review, set_deal_size, stored_outlooks,
-  stored_positions, three_unexplored, through_second_copy, upload, upload_positions,
-  with_connections, with_server, with_token,
+  expect_refused, fake_keys, fetch, hint, history_of, in_short, loop_at_each_verdict, moves_through,
+  none_unexplored, nothing_wanted, one_unexplored, operator, play, player_of, positions_in, review,
+  set_deal_size, stored_outlooks, stored_positions, three_unexplored, through_second_copy, upload,
+  upload_positions, with_connections, with_server, with_token,
 }
 import ./scenes/model {
   Pool, SeenMove, SeenPosition, SeenReview, SeenWanted, expect_right_hint, expect_right_review,
@@ -932,17 +932,14 @@ test "only the client's own players' ended attempts at that deal count as unsett
 
 test "an attempt is unsettled wherever on it the unknown positions are" {
   with_server(() => {
-    // An attempt can stay for as long as it likes at a, which is winnable, at b, and at c, which is
-    // lost.
-    (ann, app) = player_of("a a b c w, b b c x, c c, w!")
+    (ann, app) = player_of(loop_at_each_verdict)
     var number = 0, unsettled = 0
     for winnable in 0..3 {
       for unknown in 0..3 {
         for lost in 0..3 {
-          labels = ("a".repeat(winnable + 1) + "b".repeat(unknown) + "c".repeat(lost)).char_list()
-          moves = List.filled_by(labels.size - 1, i => "{labels[i]}{labels[i + 1]}")
+          moves = moves_through(winnable, unknown, lost)
           number += 1
-          expect play(ann, moves.join(" "), give_up: true, number: number).status() == 200
+          expect play(ann, moves, give_up: true, number: number).status() == 200
           if unknown > 0 { unsettled += 1 }
           expect ask(app).int_at("unsettled") == unsettled
         }
@@ -1107,17 +1104,14 @@ test "a player's list has no attempt of another player's, or at another deal" {
 
 test "a listed attempt has its review's outcome, wherever on it the verdicts change" {
   with_server(() => {
-    // An attempt can stay for as long as it likes at a, which is winnable, at b, which is unknown,
-    // and at c, which is lost.
-    (ann, _) = player_of("a a b c w, b b c x, c c, w!")
+    (ann, _) = player_of(loop_at_each_verdict)
     var number = 0
     for winnable in 0..5 {
       for unknown in 0..3 {
         for lost in 0..4 {
-          labels = ("a".repeat(winnable + 1) + "b".repeat(unknown) + "c".repeat(lost)).char_list()
-          moves = List.filled_by(labels.size - 1, i => "{labels[i]}{labels[i + 1]}")
+          moves = moves_through(winnable, unknown, lost)
           number += 1
-          _ = play(ann, moves.join(" "), give_up: true, number: number)
+          _ = play(ann, moves, give_up: true, number: number)
         }
       }
     }

@@ -110,6 +110,16 @@ pub const none_unexplored: Str = "a left:b right:w wait:a, b, w!"
 pub const one_unexplored: Str = "a left:b right:w wait:a, b x:c y:u, c, w!"
 pub const three_unexplored: Str = "a left:b right:w, b x:c y:u2, c p:u1 q:e, e r:u0, w!"
 
+// An attempt can stay for as long as it likes at a, which is winnable, at b, which is unknown, and
+// at c, which is lost.
+pub const loop_at_each_verdict: Str = "a a b c w, b b c x, c c, w!"
+
+// Returns an attempt at that deal, with that many moves to a position of each verdict.
+pub fn moves_through(winnable: Size, unknown: Size, lost: Size) -> Text {
+  labels = ("a".repeat(winnable + 1) + "b".repeat(unknown) + "c".repeat(lost)).char_list()
+  List.filled_by(labels.size - 1, i => "{labels[i]}{labels[i + 1]}").join(" ")
+}
+
 // ## A player's calls
 
 data SentSave is Json { moves: List<Text>, give_up: Bool, revision: Int? }
