@@ -41,11 +41,21 @@ pub fn with_token(name: Str, token: Str) -> TestClient {
 pub fn operator() -> TestClient { with_token("operator", admin_token) }
 
 pub fn add_client(name: Str) -> TestClient {
-  with_token(name, operator().post("/clients/{name}/token", "").text_at("token"))
+  with_token(name, replace_token(name).text_at("token"))
 }
 
 pub fn add_player(client: TestClient, name: Str) -> TestClient {
   with_token(name, client.post("/players/{name}/token", "").text_at("token"))
+}
+
+pub fn replace_token(client: Str, query: Str = "") -> Reply {
+  operator().post("/clients/{client}/token{query}", "")
+}
+
+pub fn end_players(client: Str) -> TestClient {
+  reply = replace_token(client, "?end_players=true")
+  expect reply.status() == 201
+  with_token(client, reply.text_at("token"))
 }
 
 // ## Deals and uploads
