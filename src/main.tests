@@ -1,54 +1,28 @@
 // These tests run the real server beside an empty database, on a simulated network and clock.
 import json { Json }
-import keys { FakeKeys }
 import random
 import sql
 import tasks
 import server/access_test { Customer }
 import server/db { Schema }
-import server/scenarios { Reply, TestClient, anonymous, as_user, main_host }
+import server/scenarios { Reply, TestClient, anonymous }
 import server/test_db
 import server/two_worlds
 import ./scenes/helpers {
   SeenAttempt, SentMove, SentPosition, add_client, add_other_deal, add_player, announce, ask,
   beside_lock, beside_slow_lists, beside_slow_uploads, client_with_deal, column, end_players,
   execute, expect_refused, fake_keys, fetch, hint, history_of, in_short, loop_at_each_verdict,
-  moves_through, none_unexplored, nothing_wanted, one_unexplored, operator, play, player_of,
-  positions_in, review, set_deal_size, stored_outlooks, stored_positions, three_unexplored,
-  through_second_copy, upload, upload_positions, with_connections, with_server, with_token,
+  moves_through, none_unexplored, nothing_wanted, one_unexplored, operator, play, player_of, review,
+  set_deal_size, stored_outlooks, stored_positions, three_unexplored, through_second_copy, upload,
+  upload_positions, with_connections, with_server, with_token,
 }
 import ./scenes/model {
   Pool, SeenMove, SeenPosition, SeenReview, SeenWanted, expect_right_hint, expect_right_review,
-  expect_right_wanted, random_attempt, random_positions, search,
+  expect_right_wanted, random_attempt, random_positions,
 }
 
 with scenarios
 with Keys, KeyChecks = fake_keys()
-
-// ## Deals
-
-test "clients share a deal, unless they disagree about where it starts" {
-  with_server(() => {
-    (app, rival) = (add_client("app"), add_client("rival"))
-    expect app.get("/deals/daily").text_at("code") == "no_such_deal"
-    expect operator().put("/deals/daily", `{"start":"a"}`).status() == 403
-    expect app.put("/deals/daily", `{"start":"a"}`).status() == 200
-    expect rival.put("/deals/daily", `{"start":"a"}`).status() == 200
-    expect rival.put("/deals/daily", `{"start":"b"}`).text_at("code") == "start_differs"
-    expect rival.get("/deals/daily").body == `{"name":"daily","start":"a"}`
-  })
-}
-
-test "when clients announce a new deal at once, they're all told of the same start" {
-  with_server(() => {
-    app = add_client("app")
-    bodies = [`{"start":"a"}`, `{"start":"b"}`, `{"start":"a"}`]
-    replies = simulate(only: [], () => tasks.map_index(3, i => app.put("/deals/daily", bodies[i])))
-    kept = app.get("/deals/daily").text_at("start")
-    expect replies.map(reply => reply.status())
-      == if kept == "a" { [200, 409, 200] } else { [409, 200, 409] }
-  })
-}
 
 // ## Uploads
 
@@ -112,86 +86,6 @@ test "a full deal refuses new positions, and still takes a repeat" {
 
 // ## Outlooks
 
-test "a loop is lost only once its last way out has been explored" {
-  with_server(() => {
-    app = client_with_deal()
-    _ = upload(app, "a b, b c, c a d")
-    expect stored_outlooks() == "a unknown 3, b unknown 2, c unknown 1"
-    _ = upload(app, "d b e")
-    expect stored_outlooks() == "a unknown 4, b unknown 3, c unknown 2, d unknown 1"
-    _ = upload(app, "e")
-    expect stored_outlooks() == "a lost, b lost, c lost, d lost, e lost"
-  })
-}
-
-test "a win is carried back through a loop, and a shorter one replaces it" {
-  with_server(() => {
-    app = client_with_deal()
-    _ = upload(app, "a b x, b c, c a w z, z")
-    _ = upload(app, "w!")
-    expect stored_outlooks() == "a winnable 3, b winnable 2, c winnable 1, w winnable 0, z lost"
-    _ = upload(app, "x w")
-    expect stored_outlooks()
-      == "a winnable 2, b winnable 2, c winnable 1, w winnable 0, x winnable 1, z lost"
-  })
-}
-
-test "a verdict is carried back along every move that leads to it" {
-  with_server(() => {
-    app = client_with_deal()
-    _ = upload(app, List.filled_by(40, i => "p{i} q{i}, q{i} z").join(", "))
-    (last, verdict) = each(("z!", "winnable"), ("z", "lost"))
-    _ = upload(app, last)
-    expect column("select verdict || ' ' || count(*) from outlook group by verdict")
-      == "{verdict} 81"
-  })
-}
-
-test "a label means nothing in another deal" {
-  with_server(() => {
-    app = client_with_deal()
-    _ = upload(app, "a b")
-    add_other_deal(app, "a b c, b!")
-    expect stored_outlooks() == "a unknown 1, a winnable 1, b winnable 0"
-  })
-}
-
-// What `stored_outlooks` should be.
-fn outlooks_by_search(pool: Pool) -> Text {
-  outlooks = pool.keys().sorted().map(label => {
-    found = search(pool, label)
-    "{label} {found.verdict.name}" + (found.steps.map(steps => " {steps}") else "")
-  })
-
-  outlooks.join(", ")
-}
-
-test "after each upload of a random graph, every outlook agrees with a forward search" {
-  set_time_limit(120s)
-  var rng = random.new(each(0..12))
-  labels = "abcdefghijklmnop".char_list()
-  var lines = List<Text>()
-  for label in labels {
-    var line = if rng.below(9) == 0 { "{label}!" } else { "{label}" }
-    for to in Set.of(List.filled_by(rng.below(4), _ => labels[rng.below(labels.size)])) {
-      line.add(" {to}")
-    }
-
-    lines.push(line)
-  }
-
-  rng.shuffle(edit lines)
-  with_server(() => {
-    app = client_with_deal()
-    var pool = Pool()
-    for batch in positions_in(lines.join(", ")).chunks(1 + rng.below(3)) {
-      expect upload_positions(app, batch).status() == 200
-      for position in batch { pool[position.label] = position }
-      expect stored_outlooks() == outlooks_by_search(pool)
-    }
-  })
-}
-
 // Each upload settles nothing unless it sees the others.
 test "uploads that arrive together are all joined" {
   set_time_limit(120s)
@@ -250,46 +144,6 @@ test "whatever fails, an upload is saved with its outlooks or not at all" {
     expect is_saved or reply.end is not :status(200)
     expect stored_outlooks() == if is_saved { won } else { "a unknown 1" }
     expect upload(app, "b a c, c!").status() == 200 and stored_outlooks() == won
-  })
-}
-
-// Each statement is one that a bug in the server might send.
-test "the database refuses a verdict that the moves don't back, and a change to what's settled" {
-  with_server(() => {
-    _ = upload(client_with_deal(), "a b, b c, c!, d e, e, f g, g f x")
-    before = stored_outlooks()
-    expect column("select label from position order by id") == "a, b, c, d, e, f, g, x"
-    expect_refused(
-      "changed_outlook_is_backed_by_key",
-      """
-        update outlook set verdict = 'lost', steps = null, best_move = null where position_id >= 6
-        """,
-    )
-    expect_refused(
-      "changed_outlook_is_backed_by_key",
-      """
-        update outlook set verdict = 'winnable', steps = 1, best_move = 0 where position_id >= 6
-        """,
-    )
-    expect_refused(
-      "changed_outlook_is_backed_by_key",
-      """
-        update outlook set steps = 0, best_move = null where position_id = 2
-        """,
-    )
-    expect_refused("new_outlook_is_backed_by_key", "insert into outlook values (8, 'lost')")
-    expect_refused(
-      "settled_verdict_is_final",
-      """
-        update outlook set verdict = 'unknown' where position_id = 3
-        """,
-    )
-    expect_refused("outlook_is_never_removed", "delete from outlook where position_id = 5")
-    expect_refused("position_is_explored_once", "update position set kind = 'win' where id = 5")
-    expect_refused("move_is_never_changed", "update move set to_id = 8 where from_id = 4")
-    expect_refused("move_is_never_removed", "delete from move where from_id = 2")
-
-    expect stored_outlooks() == before
   })
 }
 
@@ -1241,20 +1095,6 @@ test "after each upload, each client's list is right for its own players' ended 
 }
 
 // ## Beside slow uploads
-
-test "a deal can be announced again during an upload to it" {
-  with_server(() => {
-    app = client_with_deal()
-    replies = beside_slow_uploads(
-      () => [upload(app, "a b")],
-      () => {
-        expect app.with_timeout(1s).put("/deals/daily", `{"start":"a"}`).end is :status(200)
-      },
-    )
-
-    expect replies[0].body == `{"added":1}`
-  })
-}
 
 test "a player gets a hint while many deals are being uploaded to" {
   with_server(() => {

@@ -1,5 +1,5 @@
 // How tokens are issued, replaced and ended.
-import keys
+import keys { KeyChecks }
 import tasks
 import server/scenarios { Reply, TestClient, anonymous }
 import ./helpers {
@@ -10,7 +10,7 @@ import ./helpers {
 }
 
 with scenarios
-with Keys, keys.KeyChecks = fake_keys()
+with Keys, KeyChecks = fake_keys()
 
 // ## Issuing
 

@@ -1,0 +1,50 @@
+// How deals are announced.
+import json
+import keys { KeyChecks }
+import random
+import tasks
+import server/scenarios
+import server/two_worlds
+import ./helpers {
+  add_client, beside_slow_uploads, client_with_deal, fake_keys, operator, upload, with_server,
+}
+
+with scenarios
+with Keys, KeyChecks = fake_keys()
+
+test "clients share a deal, unless they disagree about where it starts" {
+  with_server(() => {
+    (app, rival) = (add_client("app"), add_client("rival"))
+    expect app.get("/deals/daily").text_at("code") == "no_such_deal"
+    expect operator().put("/deals/daily", `{"start":"a"}`).status() == 403
+    expect app.put("/deals/daily", `{"start":"a"}`).status() == 200
+    expect rival.put("/deals/daily", `{"start":"a"}`).status() == 200
+    expect rival.put("/deals/daily", `{"start":"b"}`).text_at("code") == "start_differs"
+    expect rival.get("/deals/daily").body == `{"name":"daily","start":"a"}`
+  })
+}
+
+test "when clients announce a new deal at once, they're all told of the same start" {
+  with_server(() => {
+    app = add_client("app")
+    bodies = [`{"start":"a"}`, `{"start":"b"}`, `{"start":"a"}`]
+    replies = simulate(only: [], () => tasks.map_index(3, i => app.put("/deals/daily", bodies[i])))
+    kept = app.get("/deals/daily").text_at("start")
+    expect replies.map(reply => reply.status())
+      == if kept == "a" { [200, 409, 200] } else { [409, 200, 409] }
+  })
+}
+
+test "a deal can be announced again during an upload to it" {
+  with_server(() => {
+    app = client_with_deal()
+    replies = beside_slow_uploads(
+      () => [upload(app, "a b")],
+      () => {
+        expect app.with_timeout(1s).put("/deals/daily", `{"start":"a"}`).end is :status(200)
+      },
+    )
+
+    expect replies[0].body == `{"added":1}`
+  })
+}
