@@ -1,6 +1,5 @@
-// These tests run the real server beside an empty database, on a simulated network and clock.
+// Scenes about the server as a whole. Those about each subject are in scenes/.
 import sql
-import tasks
 import server/access_test { Customer }
 import server/db { Schema }
 import server/scenarios
@@ -13,7 +12,7 @@ import ./scenes/helpers {
 with scenarios
 with Keys, KeyChecks = fake_keys()
 
-// ## Ending a client's players' tokens
+// ## Starting
 
 test "a database from before revisions and generations keeps its tokens and attempts" {
   inserts: [Sql] = [
@@ -27,7 +26,7 @@ test "a database from before revisions and generations keeps its tokens and atte
     (ann, app) = (with_token("ann", "a".repeat(64)), with_token("app", "c".repeat(64)))
     expect upload(app, "a wait:a").status() == 200
     expect in_short(fetch(ann)) == "playing 0"
-      and in_short(play(ann, "wait", revision: 1)) == "playing 1 at 1"
+    expect in_short(play(ann, "wait", revision: 1)) == "playing 1 at 1"
     _ = end_players("app")
     expect in_short(fetch(ann)) == "401"
   })
@@ -52,7 +51,7 @@ test "each route keeps players apart" {
   access_test.run(with_server, set_up_player, [
     :shared("GET /deals/:deal"),
     :shared("GET /deals/:deal/hint"),
-    // No player can call these, which is tested above.
+    // No player can call these, which is tested in scenes/.
     :untested("/clients/*"),
     :untested("/players/*"),
     :untested("PUT /deals/:deal"),
