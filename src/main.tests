@@ -14,6 +14,25 @@ with Keys, KeyChecks = fake_keys()
 
 // ## Starting
 
+test "the server doesn't start without an ADMIN_TOKEN of 16 bytes or more" {
+  admin_token: Text? = each(none, "t".repeat(15))
+  with Keys, KeyChecks = fake_keys(admin_token) {
+    test_db.run(main, database.Migrations.steps, autostart: false, () => {
+      ended = scenarios.run_command("")
+      expect ended.exit_code == 2 and ended.stderr.contains("ADMIN_TOKEN")
+    })
+  }
+}
+
+test "the server starts with an ADMIN_TOKEN of 16 bytes" {
+  admin_token = "t".repeat(16)
+  with Keys, KeyChecks = fake_keys(admin_token) {
+    with_server(() => {
+      expect with_token("operator", admin_token).post("/clients/app/token", "").status() == 201
+    })
+  }
+}
+
 test "a database from before revisions and generations keeps its tokens and attempts" {
   inserts: [Sql] = [
     "insert into client values (1, 'app', sha256(repeat('c', 64)::bytea))",

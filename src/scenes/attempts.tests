@@ -71,6 +71,20 @@ test "an attempt has to be legal, and pass only through uploaded positions" {
   })
 }
 
+test "a save with an unknown field, or a number that's out of range, ends nothing" {
+  with_server(() => {
+    (ann, _) = player_of(none_unexplored)
+    misspelled = ann.put("/deals/daily/attempts/1", `{"moves":[],"giveup":true}`)
+    expect misspelled.status() == 400 and misspelled.text_at("field") == "giveup"
+    for number in [0, 1_001] {
+      expect play(ann, "", give_up: true, number: number).status() == 404
+    }
+
+    expect history_of(ann).body == `{"attempts":[]}`
+    expect hint(ann, "a").status() == 403 and hint(ann, "a").text_at("code") == "hints_withheld"
+  })
+}
+
 test "an attempt is its player's alone" {
   with_server(() => {
     (ann, app) = player_of("a b, b a")
@@ -155,6 +169,17 @@ test "an attempt keeps its highest revision, which a save with none leaves alone
     expect in_short(play(ann, "wait wait")) == "playing 2 at 9"
     expect in_short(play(ann, "wait", number: 2)) == "playing 1"
     expect in_short(play(ann, "wait", number: 2, revision: 1)) == "playing 1 at 1"
+  })
+}
+
+test "a save that's refused doesn't use up its revision, and a null revision counts as none" {
+  with_server(() => {
+    (ann, _) = player_of(none_unexplored)
+    expect in_short(play(ann, "wait", revision: 5)) == "playing 1 at 5"
+    expect in_short(play(ann, "jump", revision: 8)) == "422 illegal_move"
+    expect in_short(play(ann, "wait wait", revision: 6)) == "playing 2 at 6"
+    expect in_short(ann.put("/deals/daily/attempts/1", `{"moves":[],"revision":null}`))
+      == "playing 0 at 6"
   })
 }
 

@@ -24,6 +24,16 @@ test "clients share a deal, unless they disagree about where it starts" {
   })
 }
 
+test "a deal's name has up to 100 bytes, and has to fit in a path" {
+  with_server(() => {
+    app = add_client("app")
+    longest = "é".repeat(50).percent_encode()
+    for (name, status) in [(longest, 200), ("{longest}z", 404), ("a%2Fb", 400), ("..", 400)] {
+      expect app.put("/deals/{name}", `{"start":"a"}`).status() == status
+    }
+  })
+}
+
 test "when clients announce a new deal at once, they're all told of the same start" {
   with_server(() => {
     app = add_client("app")

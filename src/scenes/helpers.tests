@@ -12,11 +12,13 @@ import /src/main
 
 // ## The server
 
-const admin_token: Str = "the operator's token for tests"
+const operators_token: Str = "the operator's token for tests"
 
 // The test database accepts any client, so its password is empty.
-pub fn fake_keys() -> FakeKeys {
-  FakeKeys.with_keys([("DATABASE_URL", "".bytes), ("ADMIN_TOKEN", admin_token.bytes)])
+pub fn fake_keys(admin_token: Str? = operators_token) -> FakeKeys {
+  var fake = FakeKeys.with_keys([("DATABASE_URL", "".bytes)])
+  if admin_token is some(token) { fake.put("ADMIN_TOKEN", token.bytes) }
+  fake
 }
 
 pub fn with_server(scene: fn()) { with_connections(16, scene) }
@@ -38,7 +40,7 @@ pub fn with_token(name: Str, token: Str) -> TestClient {
   as_user(name).with_header("authorization", "Bearer {token}")
 }
 
-pub fn operator() -> TestClient { with_token("operator", admin_token) }
+pub fn operator() -> TestClient { with_token("operator", operators_token) }
 
 pub fn add_client(name: Str) -> TestClient {
   with_token(name, replace_token(name).text_at("token"))

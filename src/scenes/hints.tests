@@ -7,8 +7,8 @@ import server/scenarios
 import server/two_worlds
 import ./helpers {
   SentMove, SentPosition, add_client, add_other_deal, add_player, announce, client_with_deal,
-  fake_keys, fetch, hint, history_of, in_short, operator, play, player_of, review, upload,
-  upload_positions, with_server,
+  fake_keys, fetch, hint, history_of, in_short, none_unexplored, operator, play, player_of, review,
+  upload, upload_positions, with_server,
 }
 import ./model { Pool, expect_right_hint, expect_right_review, random_attempt, random_positions }
 
@@ -96,6 +96,15 @@ test "a hint has the moves to a win, or else to an unexplored position" {
     expect hint(ann, "x").body == `{"position":"x","verdict":"unknown","worth_trying":[]}`
     expect hint(ann, "nowhere").text_at("code") == "no_such_position"
     expect ann.get("/deals/daily/hint?position=%00").text_at("field") == "position"
+  })
+}
+
+test "a hint for a blank position is for the start" {
+  with_server(() => {
+    (ann, _) = player_of(none_unexplored)
+    _ = play(ann, "left")
+    expect hint(ann, "").body
+      == `{"position":"a","verdict":"winnable","next_move":"right","winning_moves":["right"]}`
   })
 }
 

@@ -6,9 +6,9 @@ import tasks
 import server/scenarios { Reply, TestClient }
 import server/two_worlds
 import ./helpers {
-  add_client, announce, beside_slow_uploads, client_with_deal, column, expect_refused, fake_keys,
-  hint, operator, play, player_of, set_deal_size, stored_outlooks, stored_positions,
-  through_second_copy, upload, upload_positions, with_server,
+  add_client, announce, beside_slow_uploads, client_with_deal, column, execute, expect_refused,
+  fake_keys, hint, none_unexplored, operator, play, player_of, set_deal_size, stored_outlooks,
+  stored_positions, through_second_copy, upload, upload_positions, with_server,
 }
 
 with scenarios
@@ -57,6 +57,27 @@ test "a position that's incomplete or malformed is refused" {
     expect upload(operator(), "a").status() == 403
     expect upload(app, "a", deal: "other").status() == 404
     expect stored_positions() == ""
+  })
+}
+
+test "an upload that repeats a move is refused whole" {
+  with_server(() => {
+    (ann, app) = player_of(none_unexplored)
+    _ = play(ann, "left")
+    refused = upload(app, "x, y go:w go:w")
+    expect refused.status() == 400 and refused.text_at("code") == "repeated_move"
+    expect refused.text_at("field") == "positions[1]"
+    expect hint(ann, "x").status() == 404 and hint(ann, "x").text_at("code") == "no_such_position"
+  })
+}
+
+test "the limits on a label and a move's name count bytes" {
+  with_server(() => {
+    (_, app) = player_of(none_unexplored)
+    (label, name) = ("é".repeat(256), "é".repeat(50))
+    expect upload(app, "{label} {name}:w").body == `{"added":1}`
+    expect upload(app, "{label}z {name}:w").status() == 400
+    expect upload(app, "{label} {name}z:w").status() == 400
   })
 }
 
@@ -216,5 +237,29 @@ test "however many uploads are under way, to however many deals, no other route 
     )
 
     expect replies.all(reply => reply.body == `{"added":1}`)
+  })
+}
+
+// Uploads a dead end after `delay`. Returns the reply, and how long that took to come.
+fn upload_after(delay: Duration, client: TestClient, label: Str) -> (Reply, Duration) {
+  _ = tasks.sleep(delay)
+  began = Clock.monotonic()
+  reply = upload(client.with_timeout(5m), label)
+  (reply, Clock.monotonic() - began)
+}
+
+test "an upload that waits 2 minutes for its turn is told to come back, and a slow one finishes" {
+  with_server(() => {
+    (_, app) = player_of(none_unexplored)
+    (_, (slow, slow_time), (queued, queued_time)) = tasks.all(
+      () => execute("lock table outlook in exclusive mode", span: 3m),
+      () => upload_after(1s, app, "x"),
+      () => upload_after(2s, app, "y"),
+    )
+
+    expect queued.status() == 429 and queued.text_at("code") == "busy"
+    expect 2m <= queued_time < 2m + 5s
+    expect slow.body == `{"added":1}` and 3m - 5s < slow_time < 3m + 5s
+    expect upload(app, "y").body == `{"added":1}`
   })
 }
