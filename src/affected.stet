@@ -9,8 +9,15 @@ part affected_claims
 // A move's number is its place in `targets`.
 pub data Explored { is_win: Bool, targets: List<PositionId> }
 
-// Any position that isn't in one of these is unexplored, or else is outside the part being solved.
-pub type Positions = Map<PositionId, Explored>
+// The explored positions of a deal, or of the part of one that's being solved. Any other position
+// is unexplored, or else is outside that part.
+pub type Graph = Map<PositionId, Explored>
+
+pub data GraphRow is Row { id: PositionId, is_win: Bool, targets: List<PositionId> }
+
+pub fn graph_of(rows: [GraphRow]) -> Graph {
+  Map.of(rows, row => (row.id, Explored { is_win: row.is_win, targets: row.targets }))
+}
 
 // `best_move` is a move's number. Following those from row to row gives a list of moves to the
 // nearest win, or failing that, to the nearest unexplored position.
@@ -43,7 +50,7 @@ fn Explored.outlook_by_itself(self) -> Outlook {
 }
 
 // Returns the positions whose stored rows `changed_rows` has to be given.
-pub fn needed_ids(affected: Positions) -> Set<PositionId> {
+pub fn needed_ids(affected: Graph) -> Set<PositionId> {
   claim every id, position in affected {
     result.has(id) and every to in position.targets { result.has(to) }
   }
@@ -58,7 +65,7 @@ pub fn needed_ids(affected: Positions) -> Set<PositionId> {
 }
 
 // Solves `affected` again, and returns those of their rows that differ from what's stored.
-pub fn changed_rows(affected: Positions, stored: Rows) -> Rows {
+pub fn changed_rows(affected: Graph, stored: Rows) -> Rows {
   claim every id, row in result { affected.has(id) and row.position_id == id }
   claim every id, position in affected { is_right(id, position, stored, result) }
 
@@ -89,7 +96,7 @@ pub fn changed_rows(affected: Positions, stored: Rows) -> Rows {
 }
 
 // An affected position starts afresh, and any other keeps the outlook that it has.
-fn given_outlooks(affected: Positions, stored: Rows) -> Map<PositionId, Outlook> {
+fn given_outlooks(affected: Graph, stored: Rows) -> Map<PositionId, Outlook> {
   claim every id, position in affected {
     result.has(id) and every to in position.targets { result.has(to) }
   }
@@ -108,7 +115,7 @@ fn given_outlooks(affected: Positions, stored: Rows) -> Map<PositionId, Outlook>
   given
 }
 
-fn moves_from(affected: Positions) -> List<Move> {
+fn moves_from(affected: Graph) -> List<Move> {
   claim every move in result {
     affected.get(move.from) is some(position) and position.targets.get(move.number) == some(move.to)
   }

@@ -9,7 +9,7 @@ spec fn row_after(stored: Rows, changed: Rows, id: PositionId) -> OutlookRow? {
   changed.get(id) else stored.get(id)
 }
 
-spec fn starting_outlook(affected: Positions, stored: Rows, id: PositionId) -> Outlook {
+spec fn starting_outlook(affected: Graph, stored: Rows, id: PositionId) -> Outlook {
   if affected.get(id) is some(position) {
     position.outlook_by_itself()
   } else {
@@ -35,7 +35,7 @@ spec fn is_right(id: PositionId, position: Explored, stored: Rows, changed: Rows
 
 // Just the explored positions have rows, and each is right. That's true of a new deal, which has
 // neither.
-pub spec fn is_solved(deal: Positions, rows: Rows) -> Bool {
+pub spec fn is_solved(deal: Graph, rows: Rows) -> Bool {
   (every id, _ in rows { deal.has(id) })
     and every id, position in deal { is_right(id, position, rows, Rows()) }
 }
@@ -46,9 +46,9 @@ pub spec fn is_solved(deal: Positions, rows: Rows) -> Bool {
 // `require` lines are what this takes on trust from the statements in uploads.stet and
 // outlooks.stet.
 pub proof fn upload_keeps_deal_solved(
-  before: Positions,
-  after: Positions,
-  affected: Positions,
+  before: Graph,
+  after: Graph,
+  affected: Graph,
   rows: Rows,
   stored: Rows,
   changed: Rows,
@@ -95,12 +95,7 @@ pub proof fn upload_keeps_deal_solved(
 
 // An attempt is winnable, then unknown, and then lost, since no move goes the other way. A review's
 // outcome and the search for an attempt's question both count on that.
-pub proof fn no_move_improves_a_verdict(
-  deal: Positions,
-  rows: Rows,
-  from: PositionId,
-  to: PositionId,
-) {
+pub proof fn no_move_improves_a_verdict(deal: Graph, rows: Rows, from: PositionId, to: PositionId) {
   require is_solved(deal, rows), deal.has(from), deal[from].targets.has(to), deal.has(to)
   claim rows[from].verdict is :winnable
     or rows[to].verdict == rows[from].verdict
@@ -109,7 +104,7 @@ pub proof fn no_move_improves_a_verdict(
 
 // An unknown position isn't a win. Its best move leads to one that's unexplored, or else is unknown
 // and a step nearer to that.
-pub proof fn unknown_leads_on(deal: Positions, rows: Rows, id: PositionId) {
+pub proof fn unknown_leads_on(deal: Graph, rows: Rows, id: PositionId) {
   require is_solved(deal, rows), rows.get(id)?.verdict is some(:unknown)
   claim deal.has(id) and not deal[id].is_win
   claim rows[id].best_move is some(number)
@@ -125,7 +120,7 @@ pub proof fn unknown_leads_on(deal: Positions, rows: Rows, id: PositionId) {
 // ## Whole lines of play
 
 // Where the moves with these numbers lead from `start`. It's none if one of them isn't legal.
-spec fn end_of(deal: Positions, start: PositionId, line: [Int]) -> PositionId? {
+spec fn end_of(deal: Graph, start: PositionId, line: [Int]) -> PositionId? {
   number = line.first() else return start
   position = try deal.get(start)
   end_of(deal, try position.targets.get(number), line[1..])
@@ -133,7 +128,7 @@ spec fn end_of(deal: Positions, start: PositionId, line: [Int]) -> PositionId? {
 
 // What comes of following rows' best moves from `start`, until there's none or `limit` have been
 // played. A hint is that line, which `hints.best_line` reads.
-spec fn recorded_line(deal: Positions, rows: Rows, start: PositionId, limit: Int) -> [Int] {
+spec fn recorded_line(deal: Graph, rows: Rows, start: PositionId, limit: Int) -> [Int] {
   if limit <= 0 { return [] }
   number = rows.get(start)?.best_move else return []
   position = deal.get(start) else return []
@@ -141,14 +136,14 @@ spec fn recorded_line(deal: Positions, rows: Rows, start: PositionId, limit: Int
   [number] + recorded_line(deal, rows, to, limit - 1)
 }
 
-spec fn is_win(deal: Positions, id: PositionId) -> Bool {
+spec fn is_win(deal: Graph, id: PositionId) -> Bool {
   deal.get(id) is some(position) and position.is_win
 }
 
 // If any line wins, the position is stored as winnable, in no more moves than that. If any leaves
 // what's explored, it isn't stored as lost.
 pub proof fn no_line_is_missed(
-  deal: Positions,
+  deal: Graph,
   rows: Rows,
   start: PositionId,
   line: [Int],
@@ -174,7 +169,7 @@ pub proof fn no_line_is_missed(
 
 // However you play on from a position that's stored as lost, you're somewhere that's been explored
 // and isn't a win.
-pub proof fn stored_loss_is_hopeless(deal: Positions, rows: Rows, start: PositionId, line: [Int]) {
+pub proof fn stored_loss_is_hopeless(deal: Graph, rows: Rows, start: PositionId, line: [Int]) {
   require is_solved(deal, rows), rows.get(start)?.verdict is some(:lost)
   claim if end_of(deal, start, line) is some(end) { deal.has(end) and not is_win(deal, end) }
 
@@ -184,7 +179,7 @@ pub proof fn stored_loss_is_hopeless(deal: Positions, rows: Rows, start: Positio
 
 // The recorded moves are legal, and stop after just the stored steps: at a win if the position is
 // winnable, and otherwise at a position that nobody has explored.
-pub proof fn recorded_moves_arrive(deal: Positions, rows: Rows, start: PositionId, steps: Int) {
+pub proof fn recorded_moves_arrive(deal: Graph, rows: Rows, start: PositionId, steps: Int) {
   require is_solved(deal, rows), rows.get(start)?.steps is some(stored) and stored == steps
   decreases steps
 
@@ -203,7 +198,7 @@ pub proof fn recorded_moves_arrive(deal: Positions, rows: Rows, start: PositionI
 
 // Whatever order the uploads came in, each position has the verdict and the steps that it would get
 // if the whole deal were solved at once.
-pub proof fn order_is_ignored(deal: Positions, rows: Rows, at_once: Rows, id: PositionId) {
+pub proof fn order_is_ignored(deal: Graph, rows: Rows, at_once: Rows, id: PositionId) {
   require is_solved(deal, rows), identical(at_once, changed_rows(deal, Rows())), deal.has(id)
   claim rows[id].verdict == at_once[id].verdict and rows[id].steps == at_once[id].steps
 
@@ -214,7 +209,7 @@ pub proof fn order_is_ignored(deal: Positions, rows: Rows, at_once: Rows, id: Po
   is_no_worse(deal, at_once, rows, id)
 }
 
-proof fn is_no_worse(deal: Positions, rows: Rows, other: Rows, id: PositionId) {
+proof fn is_no_worse(deal: Graph, rows: Rows, other: Rows, id: PositionId) {
   require is_solved(deal, rows), is_solved(deal, other), deal.has(id)
   claim is_as_good(outlook_of(rows.get(id)), outlook_of(other.get(id)), 0)
 

@@ -1,6 +1,6 @@
 // Searches forward through a deal, for the unexplored positions that are worth a visit and the ways
 // to them. It sends no SQL.
-import ./affected { Positions, Rows }
+import ./affected { Graph, Rows }
 import ./solver { Move, PositionId }
 
 part frontier_claims
@@ -11,7 +11,7 @@ type Reached = Map<PositionId, Arrival>
 
 // Returns every position that can be played to from one of `origins`, by the fewest moves. A game
 // is over at a win, so the moves that one lists aren't followed.
-fn search(deal: Positions, origins: [PositionId]) -> Reached {
+fn search(deal: Graph, origins: [PositionId]) -> Reached {
   claim is_search(deal, origins, result)
 
   var reached = Reached(), level = copy origins, distance: Size = 0
@@ -69,7 +69,7 @@ pub data Candidate { id: PositionId, distance: Size }
 
 // Returns the `limit` nearest unexplored positions, and any that tie with the last of those, since
 // only their labels can decide between them.
-pub fn nearest_unexplored(deal: Positions, questions: [PositionId], limit: Int) -> List<Candidate> {
+pub fn nearest_unexplored(deal: Graph, questions: [PositionId], limit: Int) -> List<Candidate> {
   require limit >= 1
 
   spec reached = search(deal, questions)
@@ -112,7 +112,7 @@ fn keep_nearest(found: [Candidate], limit: Int) -> List<Candidate> {
 // take them over `max_moves` in all, unless that's the first. The search isn't told of `ends`, so
 // which way it picks can't depend on anyone's attempts.
 pub fn ways_to(
-  deal: Positions,
+  deal: Graph,
   start: PositionId,
   ends: [PositionId],
   max_moves: Size,

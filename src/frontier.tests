@@ -1,16 +1,16 @@
 import ./affected { Explored }
 
 // Each explored position is given with where its moves lead.
-fn deal_of(explored: [(Int, List<Int>)], wins: [Int] = []) -> Positions {
+fn deal_of(explored: [(Int, List<Int>)], wins: [Int] = []) -> Graph {
   Map.of(explored, ((id, targets)) => (id, Explored { is_win: wins.has(id), targets }))
 }
 
-fn nearest(deal: Positions, questions: [Int], limit: Int) -> List<(Int, Int)> {
+fn nearest(deal: Graph, questions: [Int], limit: Int) -> List<(Int, Int)> {
   nearest_unexplored(deal, questions, limit).map(found => (found.id, Int(found.distance))).sorted()
 }
 
 // Each way is shown as the positions that it comes to.
-fn stops_to(deal: Positions, ends: [Int], max_moves: Size = 99) -> List<List<Int>> {
+fn stops_to(deal: Graph, ends: [Int], max_moves: Size = 99) -> List<List<Int>> {
   ways_to(deal, 0, ends, max_moves).map(way => way.map(move => move.to))
 }
 

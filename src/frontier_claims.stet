@@ -5,7 +5,7 @@ part of frontier
 // ## One move at a time
 
 // The move has been uploaded, and isn't played from a win.
-spec fn is_legal(deal: Positions, move: Move) -> Bool {
+spec fn is_legal(deal: Graph, move: Move) -> Bool {
   deal.get(move.from) is some(position)
     and not position.is_win
     and position.targets.get(move.number) == some(move.to)
@@ -13,7 +13,7 @@ spec fn is_legal(deal: Positions, move: Move) -> Bool {
 
 // The search began at each origin, and came to any other position by a legal move from one that's a
 // move nearer.
-spec fn is_sound(deal: Positions, origins: [PositionId], reached: Reached) -> Bool {
+spec fn is_sound(deal: Graph, origins: [PositionId], reached: Reached) -> Bool {
   (every id in origins { reached.get(id) is some(arrival) and arrival.distance == 0 })
     and every id, arrival in reached {
       match arrival.last_move {
@@ -27,7 +27,7 @@ spec fn is_sound(deal: Positions, origins: [PositionId], reached: Reached) -> Bo
 }
 
 // Wherever a legal move leads from the position has been reached, and is at most a move farther.
-spec fn is_followed(deal: Positions, reached: Reached, id: PositionId) -> Bool {
+spec fn is_followed(deal: Graph, reached: Reached, id: PositionId) -> Bool {
   position = deal.get(id) else return true
   here = reached.get(id) else return false
   position.is_win or every to in position.targets {
@@ -35,7 +35,7 @@ spec fn is_followed(deal: Positions, reached: Reached, id: PositionId) -> Bool {
   }
 }
 
-spec fn is_search(deal: Positions, origins: [PositionId], reached: Reached) -> Bool {
+spec fn is_search(deal: Graph, origins: [PositionId], reached: Reached) -> Bool {
   is_sound(deal, origins, reached) and every id, _ in reached { is_followed(deal, reached, id) }
 }
 
@@ -43,7 +43,7 @@ spec fn is_search(deal: Positions, origins: [PositionId], reached: Reached) -> B
 
 // Each move of `way` is legal and is played from where the one before it led, from `start` to
 // `end`.
-spec fn leads(deal: Positions, start: PositionId, way: [Move], end: PositionId) -> Bool {
+spec fn leads(deal: Graph, start: PositionId, way: [Move], end: PositionId) -> Bool {
   last = way.last() else return start == end
   is_legal(deal, last) and last.to == end and leads(deal, start, way[..way.size - 1], last.from)
 }
@@ -58,7 +58,7 @@ spec fn is_traced(reached: Reached, end: PositionId, way: [Move]) -> Bool {
 }
 
 proof fn traces_back(
-  deal: Positions,
+  deal: Graph,
   start: PositionId,
   reached: Reached,
   end: PositionId,
@@ -74,7 +74,7 @@ proof fn traces_back(
 
 // Whatever can be played to from an origin is found, and no way to it is shorter than its distance.
 pub proof fn no_way_is_shorter(
-  deal: Positions,
+  deal: Graph,
   origins: [PositionId],
   reached: Reached,
   origin: PositionId,
@@ -99,7 +99,7 @@ spec fn is_each_once(candidates: [Candidate]) -> Bool {
 
 // A client is never left with an unsettled attempt and nothing to explore.
 pub proof fn an_unknown_question_is_answered(
-  deal: Positions,
+  deal: Graph,
   rows: Rows,
   questions: [PositionId],
   question: PositionId,
@@ -118,7 +118,7 @@ pub proof fn an_unknown_question_is_answered(
 }
 
 proof fn meets_unexplored(
-  deal: Positions,
+  deal: Graph,
   rows: Rows,
   origins: [PositionId],
   reached: Reached,

@@ -57,8 +57,8 @@ fn upload(client: GameClient, deal: Name, body: Upload) -> Receipt {
 }
 
 fn add_positions(edit tx: Tx, deal: LockedDeal, uploaded: [Position]) -> Receipt {
-  stored = load_explored(edit tx, deal, uploaded.map(position => position.label))
-  added = new_positions(uploaded, stored)
+  known = load_known(edit tx, deal, uploaded.map(position => position.label))
+  added = new_positions(uploaded, known)
   if not added.is_empty() {
     use_quota(edit tx, deal, added)
     outlooks.carry_back(edit tx, deal, save(edit tx, deal, added))
@@ -162,11 +162,12 @@ fn labeled(deal: LockedDeal, labels: [Text]) -> sql.Rows<LabeledRow> {
     """
 }
 
-data ExploredRow is Row { label: Label, kind: Kind, names: List<MoveName>, targets: List<Label> }
+data KnownRow is Row { label: Label, kind: Kind, names: List<MoveName>, targets: List<Label> }
 
-fn load_explored(edit tx: Tx, deal: LockedDeal, labels: [Label]) -> Map<Text, Position> {
+// Returns what earlier uploads said of any of `labels`.
+fn load_known(edit tx: Tx, deal: LockedDeal, labels: [Label]) -> Map<Text, Position> {
   (positions, moves) = (access.positions(), access.moves())
-  rows = tx.all<ExploredRow>("""
+  rows = tx.all<KnownRow>("""
     select p.label, p.kind,
       array(select m.name from {moves} m where m.from_id = p.id order by m.number) as names,
       array(

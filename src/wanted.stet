@@ -8,7 +8,7 @@ import server/http
 import server/slots
 import server/verbs { Verbs }
 import ./access { Identity, Deal, Explorer, GameClient }
-import ./affected { Explored, Positions }
+import ./affected { Graph, GraphRow }
 import ./frontier { Candidate }
 import ./names { Name }
 import ./solver { Move, PositionId }
@@ -87,14 +87,14 @@ fn list_positions(
   questions: [PositionId],
   limit: Limit,
 ) -> List<WantedPosition> {
-  explored = load_explored(edit tx, deal)
+  graph = load_graph(edit tx, deal)
   start = error.found(
     tx.one<PositionId>(
       "select id from {access.positions()} where deal_id = {deal.id} and label = {deal.start}"
     )
   )
-  chosen = choose(edit tx, frontier.nearest_unexplored(explored, questions, limit), limit)
-  ways = frontier.ways_to(explored, start, chosen.map(position => position.id), max_listed_moves)
+  chosen = choose(edit tx, frontier.nearest_unexplored(graph, questions, limit), limit)
+  ways = frontier.ways_to(graph, start, chosen.map(position => position.id), max_listed_moves)
   names = load_names(edit tx, ways)
   List.filled_by(ways.size, i => WantedPosition {
     position: chosen[i].label,
@@ -102,16 +102,14 @@ fn list_positions(
   })
 }
 
-data ExploredRow is Row { id: PositionId, is_win: Bool, targets: List<PositionId> }
-
 // A large deal's labels and names can come to a gigabyte, so the search does without them.
-fn load_explored(edit tx: Tx, deal: Deal) -> Positions {
-  rows = tx.all<ExploredRow>("""
+fn load_graph(edit tx: Tx, deal: Deal) -> Graph {
+  rows = tx.all<GraphRow>("""
     select p.id, p.kind = 'win' as is_win,
       array(select m.to_id from {access.moves()} m where m.from_id = p.id order by m.number) as targets
     from {access.positions()} p where p.deal_id = {deal.id} and p.kind <> 'unexplored'
     """)
-  Map.of(rows, row => (row.id, Explored { is_win: row.is_win, targets: row.targets }))
+  affected.graph_of(rows)
 }
 
 data Chosen is Row { id: PositionId, label: Text }
