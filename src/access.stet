@@ -194,6 +194,10 @@ Moves is tables.Shared { name = "move" }
 pub fn positions() -> sql.Rows<Positions> { Positions.rows().read_only() }
 pub fn moves() -> sql.Rows<Moves> { Moves.rows().read_only() }
 
+pub fn position_labeled(edit tx: Tx, deal: Deal, label: Str) -> PositionId? {
+  tx.one<PositionId>("select id from {positions()} where deal_id = {deal.id} and label = {label}")
+}
+
 pub fn writable_positions(_: LockedDeal) -> sql.Writable<Positions, sql.Everyone> {
   Positions.rows()
 }

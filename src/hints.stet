@@ -51,9 +51,8 @@ fn show_hint(player: Player, edit tx: Tx, deal: Name, asked: Asked) -> http.Resp
   open = access.open_hints(edit tx, player, found)
   allow_long_lines(edit tx)
   label: Str = if asked.position is some(named) { named } else { found.start }
-  id = tx.one<PositionId>(
-    "select id from {access.positions()} where deal_id = {found.id} and label = {label}"
-  ) else fail error.new(404, "No upload mentions that position.", code: "no_such_position")
+  id = access.position_labeled(edit tx, found, label)
+    else fail error.new(404, "No upload mentions that position.", code: "no_such_position")
   reply_with(hint_at(edit tx, open, standings(edit tx, open, [id])[0]))
 }
 

@@ -88,11 +88,7 @@ fn list_positions(
   limit: Limit,
 ) -> List<WantedPosition> {
   graph = load_graph(edit tx, deal)
-  start = error.found(
-    tx.one<PositionId>(
-      "select id from {access.positions()} where deal_id = {deal.id} and label = {deal.start}"
-    )
-  )
+  start = error.found(access.position_labeled(edit tx, deal, deal.start))
   chosen = choose(edit tx, frontier.nearest_unexplored(graph, questions, limit), limit)
   ways = frontier.ways_to(graph, start, chosen.map(position => position.id), max_listed_moves)
   names = load_names(edit tx, ways)
