@@ -10,13 +10,14 @@ import server/verbs { Verbs }
 import ./access { Identity, HintsOpen, Player }
 import ./attempts { AttemptNumber }
 import ./database { Verdict }
+import ./long_calls
 import ./names { Label, Name }
 import ./solver { PositionId }
 import ./turning { Outcome }
 
 // A line can go through every position of a full deal, and come to 300 MB of JSON.
 pub fn add_routes(edit router: http.Router<Identity>) {
-  router.with(http.Options { memory: 2 << 30, cpu: 30s, time_limit: 5m }, group => {
+  router.with(long_calls.limits, group => {
     group.query("GET /deals/:deal/hint", show_hint)
     group.query("GET /deals/:deal/attempts/:number/review", show_review)
   })

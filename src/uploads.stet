@@ -9,6 +9,7 @@ import server/slots
 import server/verbs { Verbs }
 import ./access { Identity, GameClient, LockedDeal }
 import ./database { Kind }
+import ./long_calls
 import ./names { Label, MoveName, Name }
 import ./outlooks
 import ./solver { PositionId }
@@ -19,7 +20,7 @@ const max_explored = 500_000
 const max_moves = 2_500_000
 
 pub fn add_routes(edit router: http.Router<Identity>) {
-  limits = http.Options { max_body: 4 << 20, memory: 2 << 30, cpu: 30s, time_limit: 5m }
+  limits = http.Options { ..long_calls.limits, max_body: 4 << 20 }
   router.with(limits, group => group.write("POST /deals/:deal/positions", upload))
 }
 
@@ -46,14 +47,19 @@ data Receipt is Json { added: Int }
 // their deal's turn here as well as at its lock, and each is a bulk transaction. Those get half of
 // the connections at most.
 fn upload(client: GameClient, deal: Name, body: Upload) -> Receipt {
-  slots.run_when_free("upload to {deal}", () => 1, 2m, () => db.bulk_transaction(tx => {
-    // It's idle while its deal is being solved. A copy that freezes then has to give up the lock.
-    tx.execute("set local idle_in_transaction_session_timeout = '30s'")
-    locked = access.lock_deal(edit tx, client, deal)
+  slots.run_when_free(
+    "upload to {deal}",
+    () => 1,
+    long_calls.max_wait,
+    () => db.bulk_transaction(tx => {
+      // It's idle while its deal is being solved. A copy that freezes then has to give up the lock.
+      tx.execute("set local idle_in_transaction_session_timeout = '30s'")
+      locked = access.lock_deal(edit tx, client, deal)
 
-    // A large deal takes seconds to solve, and other calls on this core mustn't wait for it.
-    serving.yielding(() => add_positions(edit tx, locked, body.positions))
-  })) else fail error.new(429, "That deal has too many uploads waiting.", code: "busy")
+      // A large deal takes seconds to solve, and other calls on this core mustn't wait for it.
+      serving.yielding(() => add_positions(edit tx, locked, body.positions))
+    }),
+  ) else fail error.new(429, "That deal has too many uploads waiting.", code: "busy")
 }
 
 fn add_positions(edit tx: Tx, deal: LockedDeal, uploaded: [Position]) -> Receipt {

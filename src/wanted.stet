@@ -10,6 +10,7 @@ import server/verbs { Verbs }
 import ./access { Identity, Deal, Explorer, GameClient }
 import ./affected { Graph, GraphRow }
 import ./frontier { Candidate }
+import ./long_calls
 import ./names { Name }
 import ./solver { Move, PositionId }
 import ./trails
@@ -21,8 +22,7 @@ const room_for_moves = 2_000_000
 const max_listed_moves = 200_000
 
 pub fn add_routes(edit router: http.Router<Identity>) {
-  limits = http.Options { memory: 2 << 30, cpu: 30s, time_limit: 5m }
-  router.with(limits, group => group.read("GET /deals/:deal/wanted", show_wanted))
+  router.with(long_calls.limits, group => group.read("GET /deals/:deal/wanted", show_wanted))
 }
 
 type Limit = Int where 1 <= it <= 1_000
@@ -36,14 +36,20 @@ data Wanted is Json { unsettled: Int, has_room: Bool, positions: List<WantedPosi
 // the whole reply true of one moment.
 fn show_wanted(client: GameClient, deal: Name, asked: Asked) -> http.Response {
   var unused = ()
-  slots.run_when_free("lists", () => 2, 2m, () => db.long_snapshot(edit unused, (tx, _) => {
-    explorer = access.begin_list(edit tx, client, deal)
+  slots.run_when_free(
+    "lists",
+    () => 2,
+    long_calls.max_wait,
+    () => db.long_snapshot(edit unused, (tx, _) => {
+      explorer = access.begin_list(edit tx, client, deal)
 
-    // Other calls on this core mustn't wait for the search, or for a long reply to be written out.
-    serving.yielding(() => {
-      http.json(200, json.encode(find_wanted(edit tx, explorer, asked.limit else 100)))
-    })
-  })) else fail error.new(429, "Too many lists are waiting.", code: "busy")
+      // Other calls on this core mustn't wait for the search, or for a long reply to be written
+      // out.
+      serving.yielding(() => {
+        http.json(200, json.encode(find_wanted(edit tx, explorer, asked.limit else 100)))
+      })
+    }),
+  ) else fail error.new(429, "Too many lists are waiting.", code: "busy")
 }
 
 fn find_wanted(edit tx: Tx, explorer: Explorer, limit: Limit) -> Wanted {
