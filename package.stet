@@ -8,8 +8,8 @@ limits src/main.stet
   // One file says which rows a statement can reach.
   only src/access may use server/tables
 
-  // Only the upkeep of outlooks, and a client's list, may see them without a player's having earned
-  // a hint. Only that list may read several players' attempts.
+  // Only the upkeep of outlooks, and a client's wanted list, may see them without a player's having
+  // earned a hint. Only that list may read several players' attempts.
   only src/outlooks may use src/access.writable_outlooks
-  only src/wanted may use src/access.outlooks_for_list, src/access.ended_attempts
+  only src/wanted may use src/access.outlooks_for_wanted_list, src/access.ended_attempts
   nobody may use db.unchecked

@@ -162,10 +162,10 @@ pub fn lock_deal(edit tx: Tx, client: GameClient, name: Str) -> LockedDeal {
   LockedDeal { id: locked.id }
 }
 
-// A game client that's asking what to explore at one deal.
+// A game client that's asking for its wanted list, which says what to explore at one deal.
 pub check Explorer { client: GameClient, pub deal: Deal }
 
-pub fn begin_list(edit tx: Tx, client: GameClient, name: Str) -> Explorer {
+pub fn begin_wanted_list(edit tx: Tx, client: GameClient, name: Str) -> Explorer {
   client.check_token(edit tx)
   Explorer { client, deal: find_deal(edit tx, name) }
 }
@@ -232,7 +232,7 @@ pub fn ended_attempts(explorer: Explorer) -> sql.Rows<Trail> {
 
 // ## Outlooks
 // These say which positions can be won, and how. An upload keeps them up to date, and a client's
-// list starts from them. The only other way to reach them is with a HintsOpen.
+// wanted list starts from them. The only other way to reach them is with a HintsOpen.
 
 pub type Outlooks {}
 
@@ -243,7 +243,7 @@ Outlooks is tables.Shared {
 
 pub fn writable_outlooks(_: LockedDeal) -> sql.Writable<Outlooks, sql.Everyone> { Outlooks.rows() }
 
-pub fn outlooks_for_list(_: Explorer) -> sql.Rows<Outlooks> { Outlooks.rows().read_only() }
+pub fn outlooks_for_wanted_list(_: Explorer) -> sql.Rows<Outlooks> { Outlooks.rows().read_only() }
 
 // The caller has finished an attempt at this deal, or given one up.
 pub check HintsOpen { deal_id: Int }

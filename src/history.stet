@@ -1,4 +1,4 @@
-// Shows a player all of their attempts at a deal, and how each came out.
+// Shows a player their history, which has all of their attempts at a deal, and how each came out.
 import json { Json }
 import sql { Row }
 import server/db { Tx }
@@ -87,7 +87,7 @@ fn with_outcome(attempt: Saved, hope: LastHope) -> Summary {
   }
 }
 
-// If `hope` is what the search should find, then the list says just what a review would, though
+// If `hope` is what the search should find, then a history says just what a review would, though
 // that reads every verdict. `verdicts` has the start's, and then the one after each of `moves`.
 pub proof fn agrees_with_review(
   attempt: Saved,

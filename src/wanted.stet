@@ -1,4 +1,4 @@
-// Tells a game client where to explore, so that its players' reviews get settled.
+// Makes a game client's wanted list, which says where to explore to settle its players' reviews.
 import error
 import json { Json }
 import serving
@@ -15,7 +15,7 @@ import ./names { Name }
 import ./solver { Move, PositionId }
 import ./trails
 
-// Lists stop at these, which leaves the rest of a deal's quotas to players' own games.
+// Wanted lists stop at these, which leaves the rest of a deal's quotas to players' own games.
 const room_for_explored = 400_000
 const room_for_moves = 2_000_000
 
@@ -31,20 +31,21 @@ data Asked is http.Query { limit: Limit? = none }
 data WantedPosition is Json { position: Text, moves: List<Text> }
 data Wanted is Json { unsettled: Int, has_room: Bool, positions: List<WantedPosition> }
 
-// A list can take seconds, and mustn't use up the connections or the cores that players need. So
-// only two are made at once, and the rest wait here, where they hold neither. One snapshot keeps
-// the whole reply true of one moment.
+// A wanted list can take seconds, and mustn't use up the connections or the cores that players
+// need. So only two are made at once, and the rest wait here, where they hold neither. One snapshot
+// keeps the whole reply true of one moment.
 fn show_wanted(client: GameClient, deal: Name, asked: Asked) -> http.Response {
-  var unused = ()
+  // `snapshot` allows only 3 s between reads, and the search can take longer. `long_snapshot` is
+  // meant for an export, so it has to be given something to write to, though nothing is written.
+  var no_output = ()
   slots.run_when_free(
     "lists",
     () => 2,
     long_calls.max_wait,
-    () => db.long_snapshot(edit unused, (tx, _) => {
-      explorer = access.begin_list(edit tx, client, deal)
+    () => db.long_snapshot(edit no_output, (tx, _) => {
+      explorer = access.begin_wanted_list(edit tx, client, deal)
 
-      // Other calls on this core mustn't wait for the search, or for a long reply to be written
-      // out.
+      // Other calls on this core mustn't wait for the search, or for a long reply to be encoded.
       serving.yielding(() => {
         http.json(200, json.encode(find_wanted(edit tx, explorer, asked.limit else 100)))
       })
@@ -59,7 +60,7 @@ fn find_wanted(edit tx: Tx, explorer: Explorer, limit: Limit) -> Wanted {
     unsettled: questions.sum(question => question.attempts),
     has_room,
     positions: if has_room and not questions.is_empty() {
-      list_positions(edit tx, explorer.deal, questions.map(question => question.id), limit)
+      wanted_positions(edit tx, explorer.deal, questions.map(question => question.id), limit)
     } else {
       []
     },
@@ -78,7 +79,7 @@ data Question is Row { id: PositionId, attempts: Int }
 
 // If an attempt has a question, that's its last position that isn't lost.
 fn load_questions(edit tx: Tx, explorer: Explorer) -> List<Question> {
-  outlooks = access.outlooks_for_list(explorer)
+  outlooks = access.outlooks_for_wanted_list(explorer)
   tx.all<Question>("""
     select last.id, count(*) as attempts
     from {trails.last_not_lost(access.ended_attempts(explorer), outlooks)} last
@@ -87,7 +88,7 @@ fn load_questions(edit tx: Tx, explorer: Explorer) -> List<Question> {
     """)
 }
 
-fn list_positions(
+fn wanted_positions(
   edit tx: Tx,
   deal: Deal,
   questions: [PositionId],

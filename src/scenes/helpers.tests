@@ -178,7 +178,7 @@ pub fn history_of(player: TestClient, deal: Str = "daily") -> Reply {
 
 // ## A client's wanted list
 
-pub fn ask(client: TestClient, query: Str = "") -> Reply {
+pub fn ask_wanted(client: TestClient, query: Str = "") -> Reply {
   client.get("/deals/daily/wanted{query}")
 }
 
@@ -253,8 +253,11 @@ pub fn beside_slow_uploads(
   beside_lock("lock table outlook in exclusive mode", uploads, meanwhile)
 }
 
-// Any list is held up once it has a connection, and so is any upload. That's for under 15 s, after
-// which the library may sign a list in again, and stop even one that's under way.
-pub fn beside_slow_lists(calls: concurrent fn() -> List<Reply>, meanwhile: fn()) -> List<Reply> {
+// Any wanted list is held up once it has a connection, and so is any upload. That's for under 15 s,
+// after which the library may sign its client in again, and stop even a list that's under way.
+pub fn beside_slow_wanted_lists(
+  calls: concurrent fn() -> List<Reply>,
+  meanwhile: fn(),
+) -> List<Reply> {
   beside_lock("lock table outlook in access exclusive mode", calls, meanwhile, span: 10s)
 }

@@ -55,7 +55,7 @@ const three_games: List<Text> = [
   "10 won 1 won",
 ]
 
-test "only a player has a list of attempts, and only at a deal that exists" {
+test "only a player has a history, and only at a deal that exists" {
   with_server(() => {
     (ann, app) = player_of(one_unexplored)
     expect history_of(ann).status() == 200 and history_of(ann).body == no_attempts
@@ -66,7 +66,7 @@ test "only a player has a list of attempts, and only at a deal that exists" {
   })
 }
 
-test "a player's attempts are listed lowest number first, whatever order they were saved in" {
+test "a history has the lowest number first, whatever order its attempts were saved in" {
   with_server(() => {
     (ann, _) = player_of(one_unexplored)
     play_three_games(ann)
@@ -77,7 +77,7 @@ test "a player's attempts are listed lowest number first, whatever order they we
   })
 }
 
-test "a player's list sharpens as others explore, until it names the move that lost" {
+test "a history sharpens as others explore, until it names the move that lost" {
   with_server(() => {
     (ann, app) = player_of(one_unexplored)
     play_three_games(ann)
@@ -91,7 +91,7 @@ test "a player's list sharpens as others explore, until it names the move that l
   })
 }
 
-test "a player's list has no outcomes until they've ended an attempt at that deal" {
+test "a history has no outcomes until its player has ended an attempt at that deal" {
   with_server(() => {
     (ann, app) = player_of(one_unexplored)
     expect upload(app, "u").status() == 200
@@ -111,7 +111,7 @@ test "a player's list has no outcomes until they've ended an attempt at that dea
   })
 }
 
-test "an attempt that's still in play is listed once, as it was last saved" {
+test "a history has an attempt that's still in play once, as it was last saved" {
   with_server(() => {
     (ann, _) = player_of(one_unexplored)
     play_three_games(ann)
@@ -125,7 +125,7 @@ test "an attempt that's still in play is listed once, as it was last saved" {
   })
 }
 
-test "a player's list has no attempt of another player's, or at another deal" {
+test "a history has no attempt of another player's, or at another deal" {
   with_server(() => {
     (ann, app) = player_of(one_unexplored)
     play_three_games(ann)
@@ -143,7 +143,7 @@ test "a player's list has no attempt of another player's, or at another deal" {
   })
 }
 
-test "a listed attempt has its review's outcome, wherever on it the verdicts change" {
+test "an attempt in a history has its review's outcome, wherever on it the verdicts change" {
   with_server(() => {
     (ann, _) = player_of(loop_at_each_verdict)
     var number = 0
@@ -166,7 +166,7 @@ test "a listed attempt has its review's outcome, wherever on it the verdicts cha
   })
 }
 
-test "a player's list names the move that was played, where two lead to the same position" {
+test "a history names the move that was played, where two lead to the same position" {
   with_server(() => {
     (ann, app) = player_of("a one:b two:b win:w, b, w!")
     _ = (play(ann, "two"), play(ann, "one", number: 2), play(add_player(app, "bob"), "one"))
@@ -174,7 +174,7 @@ test "a player's list names the move that was played, where two lead to the same
   })
 }
 
-test "a player's list has all 1,000 attempts, each with its own losing move" {
+test "a history has all 1,000 attempts, each with its own losing move" {
   set_time_limit(120s)
   with_server(() => {
     (_, app) = player_of(one_unexplored)
@@ -188,7 +188,7 @@ test "a player's list has all 1,000 attempts, each with its own losing move" {
 
 // ## Against the model
 
-test "after each upload and save, a player's list has just their attempts, as their reviews do" {
+test "after each upload and save, a history has just its player's attempts, as reviews do" {
   set_time_limit(120s)
   var rng = random.new(each(0..40))
   positions = random_positions(edit rng).sorted_by(position => position.label != "a")
@@ -241,7 +241,7 @@ fn expect_right_history(pool: Pool, player: TestClient, saved: Map<Int, (List<Te
 
 // ## Beside other calls
 
-test "a player's list that saves land in is true of their attempts at one moment" {
+test "a history that saves land in is true of the attempts at one moment" {
   set_time_limit(120s)
   with_server(() => {
     (ann, app) = player_of(one_unexplored)
@@ -265,7 +265,7 @@ test "a player's list that saves land in is true of their attempts at one moment
 }
 
 // Until then, the time that it takes can't depend on a verdict either.
-test "a player's list reads no verdict while their hints are closed" {
+test "a history reads no verdict while its player's hints are closed" {
   with_server(() => {
     (ann, _) = player_of(one_unexplored)
     _ = play(ann, "left")

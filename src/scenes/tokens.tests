@@ -3,10 +3,10 @@ import keys { KeyChecks }
 import tasks
 import server/scenarios { Reply, TestClient, anonymous }
 import ./helpers {
-  add_client, add_player, announce, ask, beside_lock, beside_slow_lists, beside_slow_uploads,
-  client_with_deal, column, end_players, execute, fake_keys, fetch, hint, history_of, in_short,
-  none_unexplored, nothing_wanted, play, player_of, replace_token, review, three_unexplored,
-  through_second_copy, upload, with_connections, with_server, with_token,
+  add_client, add_player, announce, ask_wanted, beside_lock, beside_slow_uploads,
+  beside_slow_wanted_lists, client_with_deal, column, end_players, execute, fake_keys, fetch, hint,
+  history_of, in_short, none_unexplored, nothing_wanted, play, player_of, replace_token, review,
+  three_unexplored, through_second_copy, upload, with_connections, with_server, with_token,
 }
 
 with scenarios
@@ -60,11 +60,13 @@ test "an upload that's waiting its turn is refused if its token is replaced" {
   })
 }
 
-test "a list that's waiting its turn is refused if its token is replaced" {
+test "a wanted list that's waiting its turn is refused if its token is replaced" {
   with_server(() => {
     (_, app) = player_of("a b")
-    replies =
-      beside_slow_lists(() => tasks.map_index(3, _ => ask(app)), () => { _ = add_client("app") })
+    replies = beside_slow_wanted_lists(
+      () => tasks.map_index(3, _ => ask_wanted(app)),
+      () => { _ = add_client("app") },
+    )
 
     expect replies.map(reply => reply.status()).sorted() == [200, 200, 401]
   })
@@ -172,12 +174,12 @@ test "end_players is true or false, and anything else replaces nothing" {
   })
 }
 
-test "players whose tokens were ended still count toward their client's list" {
+test "players whose tokens were ended still count toward their client's wanted list" {
   with_server(() => {
     (ann, app) = player_of(three_unexplored)
     _ = play(ann, "left x", give_up: true)
-    before = ask(app).body
-    expect before != nothing_wanted and ask(end_players("app")).body == before
+    before = ask_wanted(app).body
+    expect before != nothing_wanted and ask_wanted(end_players("app")).body == before
   })
 }
 
