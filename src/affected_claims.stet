@@ -1,5 +1,6 @@
 // Why it's enough to solve a part. `is_solved` is a rule about a whole deal and all of its rows.
-// Each upload keeps it true, and the last lemmas say what it means for lines of play.
+// Each upload keeps it true, and the last lemmas say what it means for lines of play. What
+// README.md calls proved of a whole deal rests on those.
 part of affected
 
 // ## One position at a time
