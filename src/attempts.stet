@@ -123,14 +123,8 @@ fn follow(edit tx: Tx, deal: Deal, played: [MoveName]) -> Walk {
 // Says how an attempt stands, or fails if it can't have been played. It's given no outlooks, and
 // `keeps_wins_hidden` shows that a refusal can't serve as a hint.
 fn state_after(stops: [Stop], move_count: Size, gives_up: Bool) -> State {
-  // Ending an attempt opens hints. It ends if the player gives up or the game is over, and only
-  // then.
-  claim if succeeds {
-    stops.last() is some(end)
-      and (result is not :playing) == (gives_up or end.kind is :win or not end.has_moves)
-  }
-
-  // How it ends is the game's to say. Giving up counts only while there's a move left to play.
+  // Ending an attempt opens hints. It ends only if the game is over, or the player gives up while
+  // there's a move left to play.
   claim if succeeds {
     stops.last() is some(end) and match result {
       :won => end.kind is :win
