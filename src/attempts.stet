@@ -171,7 +171,10 @@ fn told(stops: [Stop], move_count: Size, gives_up: Bool) -> Told {
 }
 
 // Put a dead end in the place of any win that some moves pass through. The player is told just the
-// same, word for word, unless the attempt ends there. Nothing calls this.
+// same, word for word, unless the attempt ends there.
+//
+// This is a lemma, and nothing calls it. It isn't a `proof fn` like the others, since that would be
+// proved from the claims of `state_after` alone, and those don't say how a refusal is worded.
 pub fn keeps_wins_hidden(
   stops: [Stop],
   at: Size,
