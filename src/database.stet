@@ -1,4 +1,36 @@
-// The tables, and the rules that the database itself keeps.
+// The tables, and the rules that the database itself keeps. This comment says what's in force, so
+// keep it true when you add a step. `Migrations` is the history of how it came to be.
+//
+// client (id, name, token_hash, generation)
+//   A game that the operator trusts. Its `generation` goes up by one each time that the operator
+//   ends its players' tokens.
+//
+// player (id, client_id, name, token_hash, generation)
+//   One of a client's players. `generation` is what their client's was when their token was issued,
+//   and the token works only while the two are equal.
+//
+// deal (id, name, start, explored_count, move_count)
+//   `start` is a label. The counts are of its explored positions and their moves, for its quotas.
+//
+// position (id, deal_id, label, kind)
+//   Each label that an upload has mentioned, once for each deal.
+//   Rule: position_is_explored_once.
+//
+// move (from_id, number, name, to_id)
+//   A position's moves are numbered from 0, in order of name. They're also found by the indexes
+//   move_by_name and move_by_target.
+//   Rules: move_comes_with_its_position, move_is_never_changed, move_is_never_removed.
+//
+// outlook (position_id, verdict, steps, best_move)
+//   What's known of each explored position. `steps` is the fewest moves to a win, or failing that,
+//   to an unexplored position, and is null if it's lost. `best_move` is the number of the first.
+//   Rules: new_outlook_is_backed_by_key, changed_outlook_is_backed_by_key,
+//   settled_verdict_is_final, outlook_is_never_removed.
+//
+// attempt (player_id, deal_id, number, state, moves, position_ids, revision)
+//   `moves` has the names that were played, and `position_ids` has the start and then the position
+//   after each. `revision` is the highest that it has accepted, or null if no save had one.
+//   Rules: ended_attempt_is_final, revision_never_falls, attempt_is_never_removed.
 import json { Json }
 import sql { Row }
 import server/db
@@ -22,23 +54,9 @@ pub State is Row
 // rules below say that an explored position's moves are never added to, changed or removed, and
 // that a settled verdict is final. `db_rules.always` could say that in one step, but it would check
 // every position that leads to a changed one, which makes uploads several times slower.
-const is_backed: Literal = """
-  new.verdict = 'unknown'
-  or (new.verdict = 'lost'
-    and exists (select 1 from position p where p.id = new.position_id and p.kind = 'explored')
-    and not exists (
-      select 1 from move m where m.from_id = new.position_id and not exists (
-        select 1 from outlook later where later.position_id = m.to_id and later.verdict = 'lost')))
-  or (new.verdict = 'winnable' and new.steps = 0
-    and exists (select 1 from position p where p.id = new.position_id and p.kind = 'win'))
-  or (new.verdict = 'winnable' and exists (
-    select 1 from move m join outlook later on later.position_id = m.to_id
-    where m.from_id = new.position_id and m.number = new.best_move
-      and later.verdict = 'winnable' and later.steps < new.steps))
-  """
-
-// This has replaced `is_backed`, and says the same with no join. Postgres might make one of those
-// by scanning every outlook, for each position that it checks.
+//
+// It looks each outlook up by key. Postgres might make a join by scanning every outlook, for each
+// position that it checks.
 const is_backed_by_key: Literal = """
   new.verdict = 'unknown'
   or (new.verdict = 'lost'
@@ -53,6 +71,8 @@ const is_backed_by_key: Literal = """
       select later.verdict = 'winnable' and later.steps < new.steps
       from outlook later where later.position_id = m.to_id)))
   """
+
+// ## History
 
 pub type Migrations {}
 
@@ -114,8 +134,9 @@ pub Migrations is db.Schema {
           check ((best_move is not null) = (coalesce(steps, 0) > 0)))
         """,
     ),
-    db_rules.on_insert("new_outlook_is_backed", "outlook", is_backed),
-    db_rules.on_update("changed_outlook_is_backed", "outlook", is_backed),
+    // These two are dropped below.
+    db_rules.on_insert("new_outlook_is_backed", "outlook", dropped_backing_rule),
+    db_rules.on_update("changed_outlook_is_backed", "outlook", dropped_backing_rule),
     db_rules.on_update(
       "settled_verdict_is_final",
       "outlook",
@@ -212,9 +233,27 @@ pub Migrations is db.Schema {
         do $$ begin if exists (select 1 from move) then analyze move; end if; end $$
         """,
     ),
+    // These take the place of the two that are then dropped.
     db_rules.on_insert("new_outlook_is_backed_by_key", "outlook", is_backed_by_key),
     db_rules.on_update("changed_outlook_is_backed_by_key", "outlook", is_backed_by_key),
     db_rules.drop("new_outlook_is_backed"),
     db_rules.drop("changed_outlook_is_backed"),
   ]
 }
+
+// This is no longer in force. It said the same as `is_backed_by_key`, but with a join. It's kept
+// only because two steps that have run were made from it, so it mustn't be edited.
+const dropped_backing_rule: Literal = """
+  new.verdict = 'unknown'
+  or (new.verdict = 'lost'
+    and exists (select 1 from position p where p.id = new.position_id and p.kind = 'explored')
+    and not exists (
+      select 1 from move m where m.from_id = new.position_id and not exists (
+        select 1 from outlook later where later.position_id = m.to_id and later.verdict = 'lost')))
+  or (new.verdict = 'winnable' and new.steps = 0
+    and exists (select 1 from position p where p.id = new.position_id and p.kind = 'win'))
+  or (new.verdict = 'winnable' and exists (
+    select 1 from move m join outlook later on later.position_id = m.to_id
+    where m.from_id = new.position_id and m.number = new.best_move
+      and later.verdict = 'winnable' and later.steps < new.steps))
+  """
