@@ -11,7 +11,7 @@ from concurrent.futures import ThreadPoolExecutor
 
 sys.dont_write_bytecode = True
 sys.path.insert(0, str(pathlib.Path(__file__).parent.parent / "test"))
-from service import position, running, timed
+from service import App, position, running, timed
 
 LAST = 499_999
 
@@ -27,22 +27,20 @@ def link(i):
 
 
 with running() as server:
-    client = server.add_client("app")
-    player = server.add_player(client, "ann")
-    server.call(client, "PUT", "/deals/full", {"start": "0"})
+    deal = App(server).announce("full", start="0")
     for start in range(0, LAST, 10_000):
         with timed(f"from position {start}"):
-            server.upload(client, "full", [link(i) for i in range(start, min(start + 10_000, LAST))])
+            deal.upload([link(i) for i in range(start, min(start + 10_000, LAST))])
 
     with timed("the win"), ThreadPoolExecutor(1) as pool:
-        win = pool.submit(server.upload, client, "full", [position(str(LAST), {}, is_win=True)])
+        win = pool.submit(deal.upload, [position(str(LAST), {}, is_win=True)])
         while not win.done():
             assert server.is_ready(), "the upload has held up its core for over a second"
             time.sleep(0.1)
         assert win.result() == {"added": 1}
 
-    assert server.upload(client, "full", [position("0a", {})], status=409)["code"] == "deal_full"
-    server.call(player, "PUT", "/deals/full/attempts/1", {"moves": [], "give_up": True})
+    assert deal.upload([position("0a", {})], status=409)["code"] == "deal_full"
+    deal.save(1, [], give_up=True)
     with timed("the review"):
-        review = server.call(player, "GET", "/deals/full/attempts/1/review")
+        review = deal.get("attempts/1/review")
     assert review["last_winnable"]["winning_moves"] == [name(i) for i in range(LAST)]

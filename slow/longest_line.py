@@ -8,7 +8,7 @@ import sys
 
 sys.dont_write_bytecode = True
 sys.path.insert(0, str(pathlib.Path(__file__).parent.parent / "test"))
-from service import position, running, timed
+from service import App, position, running, timed
 
 LAST = 499_999
 NAME = "\x1f" * 100  # No name takes more room in JSON.
@@ -19,25 +19,23 @@ def hint(at, verdict, field):
 
 
 with running() as server:
-    client = server.add_client("app")
-    player = server.add_player(client, "ann")
-    server.call(client, "PUT", "/deals/line", {"start": "0"})
+    deal = App(server).announce("line", start="0")
 
     # From the far end first, so that no upload has to solve an earlier one again.
     for first in reversed(range(0, LAST, 6_000)):
         part = range(first, min(first + 6_000, LAST))
-        server.upload(client, "line", [position(str(i), {NAME: str(i + 1)}) for i in part])
-    server.call(player, "PUT", "/deals/line/attempts/1", {"moves": [], "give_up": True})
+        deal.upload([position(str(i), {NAME: str(i + 1)}) for i in part])
+    deal.save(1, [], give_up=True)
 
     with timed("the moves worth trying"):
-        assert server.call(player, "GET", "/deals/line/hint") == hint(0, "unknown", "worth_trying")
+        assert deal.get("hint") == hint(0, "unknown", "worth_trying")
 
-    server.upload(client, "line", [position(str(LAST), {}, is_win=True)])
+    deal.upload([position(str(LAST), {}, is_win=True)])
     for at in [0, LAST - 300_000]:
         with timed(f"the hint for {at}"):
-            assert server.call(player, "GET", f"/deals/line/hint?position={at}") == hint(at, "winnable", "winning_moves")
+            assert deal.get(f"hint?position={at}") == hint(at, "winnable", "winning_moves")
 
     with timed("the review"):
-        assert server.call(player, "GET", "/deals/line/attempts/1/review") == {
+        assert deal.get("attempts/1/review") == {
             "outcome": "still_winnable", "last_winnable": {"after_moves": 0, **hint(0, "winnable", "winning_moves")},
         }

@@ -9,22 +9,18 @@ import time
 
 sys.dont_write_bytecode = True
 sys.path.insert(0, str(pathlib.Path(__file__).parent.parent / "test"))
-from service import position, running, times_side_by_side
+from service import App, position, running, times_side_by_side
 
 TRIAL = [position(f"s{n}", {f"m{k}": f"s{k % 4}" for k in range(13)}) for n in range(4)]
 TREE = [position(str(n), {f"m{k}": str(4 * n + k + 1) for k in range(4)}) for n in range(26_000)]
 
 
 def upload_tree(server):
-    client = server.add_client("app")
-    server.call(client, "PUT", "/deals/tree", {"start": "0"})
-    assert server.upload(client, "tree", TREE) == {"added": 26_000}
+    assert App(server).announce("tree", start="0").upload(TREE) == {"added": 26_000}
 
 
 with running(0, schema="fresh") as fresh, running(1, schema="tried") as tried:
-    client = tried.add_client("app")
-    tried.call(client, "PUT", "/deals/trial", {"start": "s0"})
-    tried.upload(client, "trial", TRIAL)
+    App(tried).announce("trial", start="s0").upload(TRIAL)
     time.sleep(75)  # Postgres samples the tables by itself in this time.
 
     usual, took = times_side_by_side(upload_tree, [fresh, tried])

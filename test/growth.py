@@ -8,7 +8,7 @@ import sys
 import time
 
 sys.dont_write_bytecode = True
-from service import position, running
+from service import App, position, running
 
 FEW, MANY = 500, 10_000
 
@@ -25,35 +25,34 @@ def best_time(call):
     return min(times)
 
 
-def add_ring(server, client, deal, size, width):
+def add_ring(app, name, size, width):
     """Every move goes on to the next position, and the last position also has a move that wins."""
-    server.call(client, "PUT", f"/deals/{deal}", {"start": "0"})
+    deal = app.announce(name, start="0")
     ring = [position(str(i), {f"m{n}": str((i + 1) % size) for n in range(width)}) for i in range(size)]
     ring[-1]["moves"].append({"name": "win", "to": "won"})
-    server.upload(client, deal, ring + [position("won", {}, is_win=True)])
+    deal.upload(ring + [position("won", {}, is_win=True)])
+    return deal
 
 
-def time_per_move(server, player, deal, size, count):
+def time_per_move(deal, size, count):
     """Saves an attempt of `count` moves, and reads it, its review and a hint of up to that many."""
-    attempt = f"/deals/{deal}/attempts/{count // FEW}"
+    number = count // FEW
 
     def calls():
-        server.call(player, "PUT", attempt, {"moves": ["m0"] * count, "give_up": True})
-        server.call(player, "GET", attempt)
-        server.call(player, "GET", attempt + "/review")
-        server.call(player, "GET", f"/deals/{deal}/hint?position={max(size - count, 0)}")
+        deal.save(number, ["m0"] * count, give_up=True)
+        deal.get(f"attempts/{number}")
+        deal.get(f"attempts/{number}/review")
+        deal.get(f"hint?position={max(size - count, 0)}")
 
     return best_time(calls) / count
 
 
 with running() as server:
-    client = server.add_client("app")
-    player = server.add_player(client, "ann")
-    add_ring(server, client, "plain", FEW + 1, 1)
+    app = App(server)
+    plain = add_ring(app, "plain", FEW + 1, 1)
     for size, width in SHAPES:
-        deal = f"ring-{size}-{width}"
-        add_ring(server, client, deal, size, width)
-        usual = time_per_move(server, player, "plain", FEW + 1, FEW)
-        ratio = time_per_move(server, player, deal, size, MANY) / usual
+        deal = add_ring(app, f"ring-{size}-{width}", size, width)
+        usual = time_per_move(plain, FEW + 1, FEW)
+        ratio = time_per_move(deal, size, MANY) / usual
         print(f"{size} positions of {width} moves: {ratio:.1f} times the usual time for each move", flush=True)
         assert ratio < 4

@@ -9,7 +9,7 @@ import time
 from concurrent.futures import ThreadPoolExecutor
 
 sys.dont_write_bytecode = True
-from service import position, running, timed
+from service import App, position, running, timed
 
 MOVES = 10_000
 
@@ -18,21 +18,22 @@ rng = random.Random(0)
 KEEP, SLIP = ([rng.randbytes(50).hex() for _ in range(MOVES)] for _ in range(2))
 
 
-def add_deal(server, client):
+def add_deal(app):
     """Two lines run side by side, and only one ends at a win. Any move on it may slip to the other."""
-    server.call(client, "PUT", "/deals/long", {"start": "good0"})
+    deal = app.announce("long", start="good0")
     positions = [position(f"good{MOVES}", {}, is_win=True), position(f"bad{MOVES}", {})]
     for i in reversed(range(MOVES)):
         positions.append(position(f"bad{i}", {KEEP[i]: f"bad{i + 1}"}))
         positions.append(position(f"good{i}", {KEEP[i]: f"good{i + 1}", SLIP[i]: f"bad{i + 1}"}))
     for first in range(0, len(positions), 10_000):
-        server.upload(client, "long", positions[first:first + 10_000])
+        deal.upload(positions[first:first + 10_000])
+    return deal
 
 
-def save_attempt(server, player, number, losing_move):
+def save_attempt(deal, number, losing_move):
     """Returns how the attempt should be listed."""
     moves = KEEP[:losing_move - 1] + [SLIP[losing_move - 1]] + KEEP[losing_move:]
-    server.call(player, "PUT", f"/deals/long/attempts/{number}", {"moves": moves})
+    deal.save(number, moves)
     return {
         "number": number, "state": "stuck", "move_count": MOVES, "outcome": "slipped",
         "losing_move": {"number": losing_move, "name": moves[losing_move - 1]},
@@ -41,21 +42,20 @@ def save_attempt(server, player, number, losing_move):
 
 def check_history(count):
     with running() as server, ThreadPoolExecutor(20) as pool:
-        client = server.add_client("app")
-        ann, bob = server.add_player(client, "ann"), server.add_player(client, "bob")
-        add_deal(server, client)
+        app = App(server)
+        deal, bob = add_deal(app), server.add_player(app.client, "bob")
         with timed(f"saving {count} attempts"), ThreadPoolExecutor(3) as savers:
-            expected = list(savers.map(lambda n: save_attempt(server, ann, n, n * MOVES // count), range(1, count + 1)))
+            expected = list(savers.map(lambda n: save_attempt(deal, n, n * MOVES // count), range(1, count + 1)))
 
         with timed("their list"):
-            assert server.call(ann, "GET", "/deals/long/attempts") == {"attempts": expected}
+            assert deal.get("attempts") == {"attempts": expected}
 
         # There are more of these than the server has connections to its database.
         began, slowest = time.monotonic(), 0
-        lists = [pool.submit(server.call, ann, "GET", "/deals/long/attempts") for _ in range(20)]
+        lists = [pool.submit(deal.get, "attempts") for _ in range(20)]
         while not all(listed.done() for listed in lists):
             sent = time.monotonic()
-            server.call(bob, "PUT", "/deals/long/attempts/1", {"moves": KEEP[:3]})
+            deal.save(1, KEEP[:3], player=bob)
             slowest = max(slowest, time.monotonic() - sent)
             time.sleep(0.02)
         took = time.monotonic() - began

@@ -8,7 +8,7 @@ import time
 from concurrent.futures import ThreadPoolExecutor
 
 sys.dont_write_bytecode = True
-from service import position, running, timed
+from service import App, position, running, timed
 
 
 def label(i):
@@ -19,34 +19,33 @@ def name(i):
     return str(i).rjust(100, "m")
 
 
-def add_deal(server, client, explored, moves, fan):
+def fill(deal, explored, moves, fan):
     """Uploads a line that ends in a fan, which leads to all that's unexplored. Returns the line's length."""
     length = explored - fan - 1
     ends = range(moves - length - fan)
-    server.call(client, "PUT", "/deals/large", {"start": label(0)})
 
     # From the far end first, so that no upload has to solve an earlier one again.
     for i in range(fan):
-        server.upload(client, "large", [position(f"fan{i}", {name(n): label(f"u{n:07}") for n in ends[i::fan]})])
-    server.upload(client, "large", [position(label(length), {f"fan{i}": f"fan{i}" for i in range(fan)})])
+        deal.upload([position(f"fan{i}", {name(n): label(f"u{n:07}") for n in ends[i::fan]})])
+    deal.upload([position(label(length), {f"fan{i}": f"fan{i}" for i in range(fan)})])
     for first in reversed(range(0, length, 3_000)):
         part = range(first, min(first + 3_000, length))
-        server.upload(client, "large", [position(label(i), {name(i): label(i + 1)}) for i in part])
+        deal.upload([position(label(i), {name(i): label(i + 1)}) for i in part])
     return length
 
 
 def check_lists(explored, moves):
     fan = moves // 6_000  # An upload has room for about that many of these moves.
     with running() as server:
-        client = server.add_client("app")
-        player = server.add_player(client, "ann")
+        app = App(server)
+        deal = app.announce("large", start=label(0))
         with timed("uploading"):
-            length = add_deal(server, client, explored, moves, fan)
+            length = fill(deal, explored, moves, fan)
         line = [name(i) for i in range(length)]
-        server.call(player, "PUT", "/deals/large/attempts/1", {"moves": [], "give_up": True})
+        deal.save(1, [], give_up=True)
 
         with timed("a list"):
-            wanted = server.call(client, "GET", "/deals/large/wanted?limit=1000")
+            wanted = deal.wanted("?limit=1000")
         count = min(max(200_000 // (length + 2), 1), 1_000)
         assert wanted == {"unsettled": 1, "has_room": True, "positions": [
             {"position": label(f"u{n:07}"), "moves": line + [f"fan{n % fan}", name(n)]} for n in range(count)
@@ -55,12 +54,12 @@ def check_lists(explored, moves):
         # There are more of these than the server has connections to its database.
         began, slowest = time.monotonic(), 0
         with ThreadPoolExecutor(20) as pool:
-            sizes = [pool.submit(server.reply_size, client, "/deals/large/wanted?limit=1000") for _ in range(20)]
+            sizes = [pool.submit(server.reply_size, app.client, "/deals/large/wanted?limit=1000") for _ in range(20)]
             while not all(size.done() for size in sizes):
                 sent = time.monotonic()
-                server.call(player, "PUT", "/deals/large/attempts/2", {"moves": line[:3]})
-                server.call(player, "GET", "/deals/large/hint?position=fan0")
-                server.call(player, "GET", "/deals/large/attempts")
+                deal.save(2, line[:3])
+                deal.get("hint?position=fan0")
+                deal.get("attempts")
                 slowest = max(slowest, time.monotonic() - sent)
                 time.sleep(0.02)
         took = time.monotonic() - began
@@ -68,8 +67,8 @@ def check_lists(explored, moves):
         assert len({size.result() for size in sizes}) == 1
         assert slowest < took / 4
 
-        server.upload(client, "large", [position(label("u0000000"), {})])
-        wanted = server.call(client, "GET", "/deals/large/wanted?limit=1")
+        deal.upload([position(label("u0000000"), {})])
+        wanted = deal.wanted("?limit=1")
         has_room = explored + 1 < 400_000
         assert (wanted["unsettled"], wanted["has_room"]) == (1, has_room)
         assert [listed["position"] for listed in wanted["positions"]] == [label("u0000001")] * has_room

@@ -9,7 +9,7 @@ import sys
 from concurrent.futures import ThreadPoolExecutor
 
 sys.dont_write_bytecode = True
-from service import position, run_sql, running, timed
+from service import App, position, run_sql, running, timed
 
 # Each name is as long as can be. Most are of control characters, which take the most room in JSON.
 FILLERS = [char * (96 // len(char.encode())) for char in ["\x01", "\x1f"] * 8 + ['"', "\\", "m", "é", "🂡"]]
@@ -39,15 +39,14 @@ def add_line(prefix, first_id, length, verdict):
 
 def check_lines(at_once):
     with running() as server:
-        client = server.add_client("app")
-        player = server.add_player(client, "ann")
+        app = App(server)
 
         # One line leads to a win, and the other to where nobody has been. The attempt takes the second.
-        server.call(client, "PUT", "/deals/fork", {"start": "a"})
+        deal = app.announce("fork", start="a")
         to_win = add_line("w", 1_000_000, 249_999, "winnable")
         to_try = add_line("u", 2_000_000, 249_999, "unknown")
-        server.upload(client, "fork", [position("a", {"left": "u0", "right": "w0"})])
-        server.call(player, "PUT", "/deals/fork/attempts/1", {"moves": ["left"], "give_up": True})
+        deal.upload([position("a", {"left": "u0", "right": "w0"})])
+        deal.save(1, ["left"], give_up=True)
 
         winnable = {"position": "a", "verdict": "winnable", "next_move": "right", "winning_moves": ["right"] + to_win}
         unknown = {"position": "u0", "verdict": "unknown", "next_move": to_try[0], "worth_trying": to_try}
@@ -58,17 +57,17 @@ def check_lines(at_once):
         }
         wanted = {"position": f"u{len(to_try)}", "moves": ["left"] + to_try}
         for token, route, expected in [
-            (player, "hint", winnable),
-            (player, "hint?position=u0", unknown),
-            (player, "attempts/1/review", review),
-            (client, "wanted", {"unsettled": 1, "has_room": True, "positions": [wanted]}),
+            (app.player, "hint", winnable),
+            (app.player, "hint?position=u0", unknown),
+            (app.player, "attempts/1/review", review),
+            (app.client, "wanted", {"unsettled": 1, "has_room": True, "positions": [wanted]}),
         ]:
             with timed(route):
                 assert server.call(token, "GET", f"/deals/fork/{route}") == expected
 
         size = len(json.dumps(review, separators=(",", ":"), ensure_ascii=False).encode())
         with timed(f"{at_once} reviews at once"), ThreadPoolExecutor(at_once) as pool:
-            sizes = pool.map(lambda _: server.reply_size(player, "/deals/fork/attempts/1/review"), range(at_once))
+            sizes = pool.map(lambda _: server.reply_size(app.player, "/deals/fork/attempts/1/review"), range(at_once))
             assert list(sizes) == [size] * at_once
 
 

@@ -8,7 +8,7 @@ import itertools
 import sys
 
 sys.dont_write_bytecode = True
-from service import position, run_sql, running, times_side_by_side
+from service import App, Deal, position, run_sql, running, times_side_by_side
 
 # How many first deals there are, how many positions each has, and how many moves each of those has.
 SIZES = [(60, 1, 1), (1, 60, 1), (1, 4, 13), (1, 1, 100)]
@@ -22,15 +22,13 @@ class Site:
     """A server with tables of its own, which Postgres samples only when it's told to."""
 
     def __init__(self, server, schema):
-        self.server = server
         self.tables = [f"{schema}.{table}" for table in ["deal", "position", "move", "outlook", "attempt"]]
         run_sql(";".join(f"alter table {table} set (autovacuum_enabled = false)" for table in self.tables))
-        self.client = server.add_client("app")
-        self.player = server.add_player(self.client, "ann")
+        self.app = App(server)
+        self.line = Deal(self.app, "line")
 
     def upload(self, deal, positions):
-        self.server.call(self.client, "PUT", f"/deals/{deal}", {"start": "0"})
-        self.server.upload(self.client, deal, positions)
+        self.app.announce(deal, start="0").upload(positions)
 
     def begin_with(self, deals, size, width, loops):
         """Each move leads back into its deal if `loops`, and otherwise to a position of its own."""
@@ -42,10 +40,9 @@ class Site:
         run_sql("analyze " + ", ".join(self.tables))
 
     def play(self):
-        attempt = "/deals/line/attempts/1"
-        self.server.call(self.player, "PUT", attempt, {"moves": ["on"] * (LENGTH // 2), "give_up": True})
-        for path in [attempt + "/review", "/deals/line/hint", "/deals/line/attempts"]:
-            self.server.call(self.player, "GET", path)
+        self.line.save(1, ["on"] * (LENGTH // 2), give_up=True)
+        for route in ["attempts/1/review", "hint", "attempts"]:
+            self.line.get(route)
 
 
 STEPS = {
@@ -53,7 +50,7 @@ STEPS = {
     "a line": lambda site: site.upload("line", LINE),
     "the line again": lambda site: site.upload("line", LINE),
     "a player's calls": Site.play,
-    "a client's list": lambda site: site.server.call(site.client, "GET", "/deals/line/wanted"),
+    "a client's list": lambda site: site.line.wanted(),
     "the line's dead end": lambda site: site.upload("line", [position(str(LENGTH), {})]),
     "a line to a win": lambda site: site.upload("won", LINE + [position(str(LENGTH), {}, is_win=True)]),
 }

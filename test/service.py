@@ -49,6 +49,40 @@ class Server:
         return self.call(client, "POST", f"/deals/{deal}/positions", {"positions": positions}, status)
 
 
+class App:
+    """A game client and one of its players."""
+
+    def __init__(self, server, client="app", player="ann"):
+        self.server = server
+        self.client = server.add_client(client)
+        self.player = server.add_player(self.client, player)
+
+    def announce(self, name, start):
+        self.server.call(self.client, "PUT", f"/deals/{name}", {"start": start})
+        return Deal(self, name)
+
+
+class Deal:
+    """Makes an App's calls about one deal, each as its client or its player."""
+
+    def __init__(self, app, name):
+        self.app, self.name, self.path = app, name, f"/deals/{name}"
+
+    def upload(self, positions, status=200):
+        return self.app.server.upload(self.app.client, self.name, positions, status)
+
+    def wanted(self, query=""):
+        return self.app.server.call(self.app.client, "GET", f"{self.path}/wanted{query}")
+
+    def save(self, number, moves, give_up=False, status=200, player=None):
+        body = {"moves": moves, "give_up": give_up}
+        return self.app.server.call(player or self.app.player, "PUT", f"{self.path}/attempts/{number}", body, status)
+
+    def get(self, route):
+        """Asks for one of the player's routes, such as "hint" or "attempts/1/review"."""
+        return self.app.server.call(self.app.player, "GET", f"{self.path}/{route}")
+
+
 def position(label, moves, is_win=False):
     """`moves` maps each move's name to the label that it leads to."""
     return {"label": label, "is_win": is_win, "moves": [{"name": n, "to": to} for n, to in moves.items()]}

@@ -4,25 +4,24 @@ import sys
 import time
 
 sys.dont_write_bytecode = True
-from service import position, running
+from service import App, position, running
 
 ENDS = {"win": position("end", {"on": "end"}, is_win=True), "dead-end": position("end", {})}
 
 with running() as server:
-    client = server.add_client("app")
-    player = server.add_player(client, "ann")
-    for deal, end in ENDS.items():
-        server.call(client, "PUT", f"/deals/{deal}", {"start": "a"})
-        server.upload(client, deal, [position("a", {"go": "end"}), end])
+    app = App(server)
+    deals = {name: app.announce(name, start="a") for name in ENDS}
+    for name, deal in deals.items():
+        deal.upload([position("a", {"go": "end"}), ENDS[name]])
 
     # The best of many turns is steady, even on a busy machine.
-    times = {deal: [] for deal in ENDS}
+    times = {name: [] for name in ENDS}
     for _ in range(50):
-        for deal in ENDS:
+        for name, deal in deals.items():
             began = time.monotonic()
-            server.call(player, "PUT", f"/deals/{deal}/attempts/1", {"moves": ["go"] + ["on"] * 9_999}, 422)
-            times[deal].append(time.monotonic() - began)
+            deal.save(1, ["go"] + ["on"] * 9_999, status=422)
+            times[name].append(time.monotonic() - began)
 
-    best = {deal: min(times[deal]) for deal in ENDS}
-    print(", ".join(f"{deal}: {best[deal] * 1000:.1f} ms" for deal in ENDS))
+    best = {name: min(times[name]) for name in ENDS}
+    print(", ".join(f"{name}: {best[name] * 1000:.1f} ms" for name in ENDS))
     assert max(best.values()) < 3 * min(best.values())
