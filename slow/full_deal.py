@@ -11,19 +11,15 @@ from concurrent.futures import ThreadPoolExecutor
 
 sys.dont_write_bytecode = True
 sys.path.insert(0, str(pathlib.Path(__file__).parent.parent / "test"))
-from service import App, position, running, timed
+from service import App, long_name, position, running, timed
 
 LAST = 499_999
-
-
-def name(i):
-    return str(i).rjust(100, "m")
 
 
 def link(i):
     """One move goes on, one goes back, and three go to positions that nobody has explored."""
     unexplored = {side: f"{i}{side}" for side in "abc"}
-    return position(str(i), {name(i): str(i + 1), "back": str(random.randint(0, i)), **unexplored})
+    return position(str(i), {long_name(i): str(i + 1), "back": str(random.randint(0, i)), **unexplored})
 
 
 with running() as server:
@@ -43,4 +39,4 @@ with running() as server:
     deal.save(1, [], give_up=True)
     with timed("the review"):
         review = deal.get("attempts/1/review")
-    assert review["last_winnable"]["winning_moves"] == [name(i) for i in range(LAST)]
+    assert review["last_winnable"]["winning_moves"] == [long_name(i) for i in range(LAST)]

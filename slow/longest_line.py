@@ -20,11 +20,7 @@ def hint(at, verdict, field):
 
 with running() as server:
     deal = App(server).announce("line", start="0")
-
-    # From the far end first, so that no upload has to solve an earlier one again.
-    for first in reversed(range(0, LAST, 6_000)):
-        part = range(first, min(first + 6_000, LAST))
-        deal.upload([position(str(i), {NAME: str(i + 1)}) for i in part])
+    deal.upload_line(LAST, lambda i: position(str(i), {NAME: str(i + 1)}), batch=6_000)
     deal.save(1, [], give_up=True)
 
     with timed("the moves worth trying"):

@@ -5,11 +5,10 @@ slow/longest_history.py does the same with all 1,000 attempts.
 """
 import random
 import sys
-import time
 from concurrent.futures import ThreadPoolExecutor
 
 sys.dont_write_bytecode = True
-from service import App, position, running, timed
+from service import App, beside_20, position, running, timed
 
 MOVES = 10_000
 
@@ -21,12 +20,10 @@ KEEP, SLIP = ([rng.randbytes(50).hex() for _ in range(MOVES)] for _ in range(2))
 def add_deal(app):
     """Two lines run side by side, and only one ends at a win. Any move on it may slip to the other."""
     deal = app.announce("long", start="good0")
-    positions = [position(f"good{MOVES}", {}, is_win=True), position(f"bad{MOVES}", {})]
-    for i in reversed(range(MOVES)):
-        positions.append(position(f"bad{i}", {KEEP[i]: f"bad{i + 1}"}))
-        positions.append(position(f"good{i}", {KEEP[i]: f"good{i + 1}", SLIP[i]: f"bad{i + 1}"}))
-    for first in range(0, len(positions), 10_000):
-        deal.upload(positions[first:first + 10_000])
+    deal.upload([position(f"good{MOVES}", {}, is_win=True), position(f"bad{MOVES}", {})])
+    deal.upload_line(MOVES, lambda i: position(f"bad{i}", {KEEP[i]: f"bad{i + 1}"}), batch=5_000)
+    deal.upload_line(
+        MOVES, lambda i: position(f"good{i}", {KEEP[i]: f"good{i + 1}", SLIP[i]: f"bad{i + 1}"}), batch=5_000)
     return deal
 
 
@@ -41,7 +38,7 @@ def save_attempt(deal, number, losing_move):
 
 
 def check_history(count):
-    with running() as server, ThreadPoolExecutor(20) as pool:
+    with running() as server:
         app = App(server)
         deal, bob = add_deal(app), server.add_player(app.client, "bob")
         with timed(f"saving {count} attempts"), ThreadPoolExecutor(3) as savers:
@@ -50,17 +47,9 @@ def check_history(count):
         with timed("their list"):
             assert deal.get("attempts") == {"attempts": expected}
 
-        # There are more of these than the server has connections to its database.
-        began, slowest = time.monotonic(), 0
-        lists = [pool.submit(deal.get, "attempts") for _ in range(20)]
-        while not all(listed.done() for listed in lists):
-            sent = time.monotonic()
-            deal.save(1, KEEP[:3], player=bob)
-            slowest = max(slowest, time.monotonic() - sent)
-            time.sleep(0.02)
-        took = time.monotonic() - began
-        print(f"20 lists at once: {took:.1f} s, and another player's slowest save: {slowest:.2f} s", flush=True)
-        assert all(listed.result() == {"attempts": expected} for listed in lists)
+        histories, _, _ = beside_20(
+            "histories", lambda: deal.get("attempts"), lambda: deal.save(1, KEEP[:3], player=bob))
+        assert histories == [{"attempts": expected}] * 20
 
 
 if __name__ == "__main__":

@@ -3,32 +3,23 @@
 import sys
 
 sys.dont_write_bytecode = True
-from service import App, position, running, timed
+from service import App, long_label, long_name, position, running, timed
 
 MOVES = 10_000
-
-
-def label(i):
-    return str(i).rjust(512, "p")
-
-
-def name(i):
-    return str(i).rjust(100, "m")
-
 
 with running() as server:
     app = App(server, client="c" * 100, player="p" * 100)
 
     # The longest attempt, with the longest labels and names. Its last move throws away the win.
-    deal = app.announce("long", start=label(0))
-    chain = [position(label(i), {name(i): label(i + 1)}) for i in range(MOVES)]
+    deal = app.announce("long", start=long_label(0))
+    chain = [position(long_label(i), {long_name(i): long_label(i + 1)}) for i in range(MOVES)]
     chain[-1]["moves"].append({"name": "win", "to": "won"})
-    chain += [position(label(MOVES), {}), position("won", {}, is_win=True)]
+    chain += [position(long_label(MOVES), {}), position("won", {}, is_win=True)]
     with timed("a chain of 10,000 positions"):
         for start in range(0, len(chain), 3_500):
             deal.upload(chain[start:start + 3_500])
 
-    moves = [name(i) for i in range(MOVES)]
+    moves = [long_name(i) for i in range(MOVES)]
     deal.save(1000, moves + ["x"], status=400)
     with timed("the longest attempt, its review and a hint"):
         assert deal.save(1000, moves)["state"] == "stuck"
@@ -39,9 +30,9 @@ with running() as server:
 
     # The longest attempt again, round and round a position that has many moves.
     deal = app.announce("round", start="a")
-    deal.upload([position("a", {name(i): "a" for i in range(1_000)})])
+    deal.upload([position("a", {long_name(i): "a" for i in range(1_000)})])
     with timed("the longest attempt through a loop"):
-        assert deal.save(1, [name(0)] * MOVES)["state"] == "playing"
+        assert deal.save(1, [long_name(0)] * MOVES)["state"] == "playing"
 
     # Bodies just under 4 MiB, with as many positions as fit, and then as many moves.
     deal = app.announce("wide", start="hub")

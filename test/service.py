@@ -15,22 +15,26 @@ class Server:
     def __init__(self, port):
         self.url = f"http://127.0.0.1:{port}"
 
-    def call(self, token, method, path, body=None, status=200):
+    def send(self, token, method, path, body=None):
+        """Returns the reply unread, even if it's a refusal."""
         data = None if body is None else json.dumps(body, separators=(",", ":")).encode()
         headers = {"authorization": f"Bearer {token}", "content-type": "application/json"}
         request = urllib.request.Request(self.url + path, data, headers, method=method)
         try:
-            reply = urllib.request.urlopen(request, timeout=330)
+            return urllib.request.urlopen(request, timeout=330)
         except urllib.error.HTTPError as refusal:
-            reply = refusal
+            return refusal
+
+    def call(self, token, method, path, body=None, status=200):
+        reply = self.send(token, method, path, body)
         text = reply.read()
         assert reply.status == status, f"{method} {path}: {reply.status} {text[:300]}"
         return json.loads(text)
 
     def reply_size(self, token, path):
         """Reads a reply without parsing it, which would hold up the script's other threads."""
-        request = urllib.request.Request(self.url + path, headers={"authorization": f"Bearer {token}"})
-        with urllib.request.urlopen(request, timeout=330) as reply:
+        with self.send(token, "GET", path) as reply:
+            assert reply.status == 200, f"GET {path}: {reply.status}"
             return sum(len(chunk) for chunk in iter(lambda: reply.read(1 << 20), b""))
 
     def is_ready(self):
@@ -71,6 +75,11 @@ class Deal:
     def upload(self, positions, status=200):
         return self.app.server.upload(self.app.client, self.name, positions, status)
 
+    def upload_line(self, length, position_at, batch):
+        """Goes from the far end first, so that no upload has to solve an earlier one again."""
+        for first in reversed(range(0, length, batch)):
+            self.upload([position_at(i) for i in range(first, min(first + batch, length))])
+
     def wanted(self, query=""):
         return self.app.server.call(self.app.client, "GET", f"{self.path}/wanted{query}")
 
@@ -86,6 +95,14 @@ class Deal:
 def position(label, moves, is_win=False):
     """`moves` maps each move's name to the label that it leads to."""
     return {"label": label, "is_win": is_win, "moves": [{"name": n, "to": to} for n, to in moves.items()]}
+
+
+def long_label(i):
+    return str(i).rjust(512, "p")
+
+
+def long_name(i):
+    return str(i).rjust(100, "m")
 
 
 def run_sql(statements):
@@ -118,6 +135,25 @@ def times_side_by_side(call, subjects):
 
     with ThreadPoolExecutor(len(subjects)) as pool:
         return list(pool.map(seconds, subjects))
+
+
+def beside_20(what, slow_call, players_calls):
+    """Makes `slow_call` 20 times at once, which is more than the server has connections to its database.
+
+    Meanwhile it repeats `players_calls`. Returns the 20 results, the time that they took in all, and
+    the longest that `players_calls` took.
+    """
+    began, slowest = time.monotonic(), 0
+    with ThreadPoolExecutor(20) as pool:
+        calls = [pool.submit(slow_call) for _ in range(20)]
+        while not all(call.done() for call in calls):
+            sent = time.monotonic()
+            players_calls()
+            slowest = max(slowest, time.monotonic() - sent)
+            time.sleep(0.02)
+    took = time.monotonic() - began
+    print(f"20 {what} at once: {took:.1f} s, and a player's slowest round of calls: {slowest:.2f} s", flush=True)
+    return [call.result() for call in calls], took, slowest
 
 
 @contextlib.contextmanager

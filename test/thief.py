@@ -3,8 +3,6 @@
 import json
 import sys
 import time
-import urllib.error
-import urllib.request
 from concurrent.futures import ThreadPoolExecutor
 
 sys.dont_write_bytecode = True
@@ -16,13 +14,11 @@ def steal(server, client, thread, until):
     tokens = []
     while time.monotonic() < until:
         name = f"p{thread}.{len(tokens) * (thread % 4)}"
-        request = urllib.request.Request(
-            f"{server.url}/players/{name}/token", b"", {"authorization": f"Bearer {client}"})
-        try:
-            tokens.append(json.load(urllib.request.urlopen(request))["token"])
-        except urllib.error.HTTPError as refusal:
-            assert refusal.status == 401
-            return tokens
+        with server.send(client, "POST", f"/players/{name}/token") as reply:
+            if reply.status == 401:
+                return tokens
+            assert reply.status == 201
+            tokens.append(json.load(reply)["token"])
     raise AssertionError("the thief kept the operator waiting")
 
 
