@@ -188,4 +188,4 @@ SQL follows an attempt's moves, so it's only tested that an illegal one is spott
 - A player whose hints are closed gets the same bytes from every route, whether a position is a win or a dead end, until they end an attempt there. Nothing beyond a win is read for them, which is checked on every call, and test/timing.py compares how long it takes to refuse a move after each. Other timing isn't compared. They can still learn which moves are legal, and which positions have been uploaded.
 - Uploads survive crashes and races, through one copy of the server or two, and players are kept apart.
 - No other route waits for uploads, no player's call waits for clients' lists, and a call that's waiting its turn is refused once its token is replaced.
-- test/solitaire.py has 160 players explore a small Klondike through two copies of the server, and checks their reviews against the game's rules. It also has a client settle reviews from its lists. test/largest.py, test/history.py, test/long_lines.py and the scripts in slow/ try the limits, test/lists.py and test/crowded.py try a player beside many of a client's lists and uploads, and test/growth.py checks that a player's calls cost in step with their moves. test/other_deals.py checks that the shape of earlier deals slows no call.
+- test/solitaire.py has 160 players explore a small Klondike through two copies of the server, and checks their reviews against the game's rules. It also has a client settle reviews from its lists. test/largest.py, test/history.py, test/whole_replies.py and the scripts in slow/ try the limits, test/wanted.py and test/crowded.py try a player beside many of a client's lists and uploads, and test/growth.py checks that a player's calls cost in step with their moves. test/other_deals.py checks that the shape of earlier deals slows no call.

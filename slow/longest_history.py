@@ -1,5 +1,5 @@
 #!/usr/bin/env python3
-"""Lists 1,000 attempts of 10,000 moves each, whose names come to a gigabyte.
+"""Asks for a history of 1,000 attempts of 10,000 moves each, whose names come to a gigabyte.
 
 It takes a few minutes. Run it with the built program in PROGRAM and an empty database in DATABASE_URL.
 """

@@ -1,5 +1,5 @@
 #!/usr/bin/env python3
-"""Lists a player's attempts where each is as long as can be, while another player goes on calling.
+"""Asks for a player's history where each attempt is as long as can be, while another player goes on calling.
 
 slow/longest_history.py does the same with all 1,000 attempts.
 """
@@ -28,7 +28,7 @@ def add_deal(app):
 
 
 def save_attempt(deal, number, losing_move):
-    """Returns how the attempt should be listed."""
+    """Returns what the history should say of the attempt."""
     moves = KEEP[:losing_move - 1] + [SLIP[losing_move - 1]] + KEEP[losing_move:]
     deal.save(number, moves)
     return {
@@ -44,7 +44,7 @@ def check_history(count):
         with timed(f"saving {count} attempts"), ThreadPoolExecutor(3) as savers:
             expected = list(savers.map(lambda n: save_attempt(deal, n, n * MOVES // count), range(1, count + 1)))
 
-        with timed("their list"):
+        with timed("their history"):
             assert deal.get("attempts") == {"attempts": expected}
 
         histories, _, _ = beside_20(

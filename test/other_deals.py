@@ -50,7 +50,7 @@ STEPS = {
     "a line": lambda site: site.upload("line", LINE),
     "the line again": lambda site: site.upload("line", LINE),
     "a player's calls": Site.play,
-    "a client's list": lambda site: site.line.wanted(),
+    "a wanted list": lambda site: site.line.wanted(),
     "the line's dead end": lambda site: site.upload("line", [position(str(LENGTH), {})]),
     "a line to a win": lambda site: site.upload("won", LINE + [position(str(LENGTH), {}, is_win=True)]),
 }

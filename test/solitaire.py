@@ -3,7 +3,7 @@
 
 Everything that they're told is checked against the game's own rules. They follow the suggestions
 until nothing is unknown, and each review then has to name the right move. At other deals the
-players only give up, and their client settles every review by exploring what it's listed.
+players only give up, and their client settles every review by exploring its wanted lists.
 """
 import functools
 import random
@@ -168,5 +168,5 @@ with running(0) as first, running(1) as second, ThreadPoolExecutor(8) as pool:
 
     nights = [pool.submit(explore_overnight, [first, second][seed % 2], client, seed) for seed in range(20, 32)]
     slipped = sum(night.result() for night in nights)
-    print(f"exploring what was listed found the move that lost {slipped} games")
+    print(f"exploring what was wanted found the move that lost {slipped} games")
     assert slipped > 0

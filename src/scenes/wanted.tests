@@ -291,7 +291,7 @@ test "a wanted list that an upload lands in is true of the deal either before it
   })
 }
 
-// A call that reads verdicts would wait for the test's own lock, so test/lists.py tries those.
+// A call that reads verdicts would wait for the test's own lock, so test/wanted.py tries those.
 test "however many wanted lists are under way, and uploads too, no player's call waits for them" {
   set_time_limit(120s)
   (connections, upload_count) = (each(5, 6, 8, 16), each(0, 10))

@@ -1,8 +1,8 @@
 #!/usr/bin/env python3
 """Checks that every reply that holds a line of moves comes whole, in a deal that's two long lines.
 
-Uploading it would take minutes, so this writes its rows itself. slow/longest_line.py uploads one,
-and slow/many_long_lines.py asks for more of these at once.
+Uploading it would take minutes, so this writes its rows itself. slow/longest_hint.py uploads one,
+and slow/fifty_reviews.py asks for more of these at once.
 """
 import json
 import sys
@@ -37,7 +37,7 @@ def add_line(prefix, first_id, length, verdict):
     return [f"{i % 10_000:04}{FILLERS[i % len(FILLERS)]}" for i in range(length)]
 
 
-def check_lines(at_once):
+def check_replies(at_once):
     with running() as server:
         app = App(server)
 
@@ -72,4 +72,4 @@ def check_lines(at_once):
 
 
 if __name__ == "__main__":
-    check_lines(at_once=2)
+    check_replies(at_once=2)

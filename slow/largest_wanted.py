@@ -1,5 +1,5 @@
 #!/usr/bin/env python3
-"""Asks for lists at the largest deal that still has room, while a player goes on calling.
+"""Asks for wanted lists at the largest deal that still has room, while a player goes on calling.
 
 The deal is one long line and then a fan, so the first way is as long as can be, and 1.6 million
 positions tie for nearest. Its labels and names are the longest allowed.
@@ -11,6 +11,6 @@ import sys
 
 sys.dont_write_bytecode = True
 sys.path.insert(0, str(pathlib.Path(__file__).parent.parent / "test"))
-from lists import check_lists
+from wanted import check_wanted
 
-check_lists(explored=399_999, moves=1_999_999)
+check_wanted(explored=399_999, moves=1_999_999)

@@ -8,6 +8,6 @@ import sys
 
 sys.dont_write_bytecode = True
 sys.path.insert(0, str(pathlib.Path(__file__).parent.parent / "test"))
-from long_lines import check_lines
+from whole_replies import check_replies
 
-check_lines(at_once=50)
+check_replies(at_once=50)

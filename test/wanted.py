@@ -1,7 +1,7 @@
 #!/usr/bin/env python3
-"""Asks for many lists of a large deal at once, and checks that a player's calls don't wait for them.
+"""Asks for many wanted lists of a large deal at once, and checks that a player's calls don't wait for them.
 
-slow/largest_list.py does the same at the largest deal that still has room.
+slow/largest_wanted.py does the same at the largest deal that still has room.
 """
 import sys
 
@@ -20,7 +20,7 @@ def fill(deal, explored, moves, fan):
     return length
 
 
-def check_lists(explored, moves):
+def check_wanted(explored, moves):
     fan = moves // 6_000  # An upload has room for about that many of these moves.
     with running() as server:
         app = App(server)
@@ -30,7 +30,7 @@ def check_lists(explored, moves):
         line = [long_name(i) for i in range(length)]
         deal.save(1, [], give_up=True)
 
-        with timed("a list"):
+        with timed("a wanted list"):
             wanted = deal.wanted("?limit=1000")
         count = min(max(200_000 // (length + 2), 1), 1_000)
         assert wanted == {"unsettled": 1, "has_room": True, "positions": [
@@ -55,4 +55,4 @@ def check_lists(explored, moves):
 
 
 if __name__ == "__main__":
-    check_lists(explored=20_000, moves=100_000)
+    check_wanted(explored=20_000, moves=100_000)
