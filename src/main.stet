@@ -33,7 +33,7 @@ claim before access.writable_outlooks(deal) inside db.bulk_transaction {
 }
 
 fn add_routes(edit router: http.Router<Identity>) {
-  // No write takes a key. README.md says what sending each one again does.
+  // No write takes a key. REFERENCE.md says what sending each one again does.
   router.ignore_idempotency_keys()
   accounts.add_routes(edit router)
   deals.add_routes(edit router)

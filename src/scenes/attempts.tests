@@ -235,7 +235,7 @@ type SmallRevision = Int where 1 <= it <= 5
 data Arrival { line: Line, gives_up: Bool, revision: SmallRevision? }
 type Arrivals = List<Arrival> where it.size <= 12
 
-// Takes a save as README.md says, and returns the refusal's code if there is one.
+// Takes a save as REFERENCE.md says, and returns the refusal's code if there is one.
 fn take_in_model(edit kept: SeenAttempt?, arrival: Arrival) -> Text? {
   moves = arrival.line.moves.words().map(move => copy move)
   state: Text = arrival.line.ending else if arrival.gives_up { "gave_up" } else { "playing" }

@@ -1,5 +1,6 @@
 // A slow model of a deal, and checks of the server's replies against it. It's written from
-// README.md, and has to stay apart from the server's code, or one slip could change both.
+// README.md and REFERENCE.md, and has to stay apart from the server's code, or one slip could
+// change both.
 import json { Json }
 import random
 import ./helpers { SentMove, SentPosition }
