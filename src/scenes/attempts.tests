@@ -4,7 +4,6 @@ import keys { KeyChecks }
 import random
 import tasks
 import server/scenarios
-import server/two_worlds
 import ./helpers {
   SeenAttempt, add_client, add_player, expect_refused, fake_keys, fetch, hint, history_of, in_short,
   none_unexplored, play, player_of, upload, with_server,

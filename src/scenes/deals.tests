@@ -1,10 +1,7 @@
 // How deals are announced.
-import json
 import keys { KeyChecks }
-import random
 import tasks
 import server/scenarios
-import server/two_worlds
 import ./helpers {
   add_client, beside_slow_uploads, client_with_deal, fake_keys, operator, upload, with_server,
 }

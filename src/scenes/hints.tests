@@ -2,7 +2,6 @@
 import json
 import keys { KeyChecks }
 import random
-import tasks
 import server/scenarios
 import server/two_worlds
 import ./helpers {

@@ -4,7 +4,6 @@ import keys { KeyChecks }
 import random
 import tasks
 import server/scenarios { Reply, TestClient, anonymous }
-import server/two_worlds
 import ./helpers {
   add_client, add_other_deal, add_player, beside_lock, client_with_deal, fake_keys, history_of,
   loop_at_each_verdict, moves_through, one_unexplored, operator, play, player_of, review, upload,

@@ -1,10 +1,7 @@
 // How wins and dead ends are carried back to each position's saved outlook.
-import json
 import keys { KeyChecks }
 import random
-import tasks
 import server/scenarios
-import server/two_worlds
 import ./helpers {
   add_other_deal, client_with_deal, column, expect_refused, fake_keys, positions_in,
   stored_outlooks, upload, upload_positions, with_server,

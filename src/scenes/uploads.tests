@@ -1,10 +1,7 @@
 // What an upload saves and refuses. outlooks.tests has the verdicts that follow from it.
-import json
 import keys { KeyChecks }
-import random
 import tasks
 import server/scenarios { Reply, TestClient }
-import server/two_worlds
 import ./helpers {
   add_client, announce, beside_slow_uploads, client_with_deal, column, execute, expect_refused,
   fake_keys, hint, none_unexplored, operator, play, player_of, set_deal_size, stored_outlooks,

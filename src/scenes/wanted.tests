@@ -4,7 +4,6 @@ import keys { KeyChecks }
 import random
 import tasks
 import server/scenarios { Reply, anonymous }
-import server/two_worlds
 import ./helpers {
   SentMove, SentPosition, add_client, add_other_deal, add_player, announce, ask_wanted,
   beside_slow_wanted_lists, client_with_deal, execute, fake_keys, fetch, loop_at_each_verdict,
