@@ -136,7 +136,7 @@ The tests start Postgres themselves. The scripts in test/ and slow/ need Python 
 | `stet prove --thorough` | Proves the claims |
 | `stet test --thorough --scripts` | Runs the tests in full, and then the scripts in test/ |
 
-The scripts in slow/ try the largest deals and replies, and take a few minutes each. Run one by hand, with the built program and an empty database. `with-database` makes one, unless `DATABASE_URL` is set.
+The scripts in slow/ try the largest deals and replies, and take from one to ten minutes each. Run one by hand, with the built program and an empty database. `with-database` makes one, unless `DATABASE_URL` is set.
 
     stet build
     PROGRAM=tmp/main DATA=$(mktemp -d) kit/bin/with-database slow/full_deal.py
